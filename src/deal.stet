@@ -1,0 +1,120 @@
+// Everything that's left to chance is dealt here, before the first interview.
+import arrays
+import random
+import ./collectors { Collector, Strength }
+import ./sticker { Detail, Feature, Sticker }
+
+pub const days = 4
+
+// Each feature has six little extras, such as a dent in the hat, and this picks one of them. One is
+// on the real sticker, which leaves a different one for each collector to imagine.
+pub type Flourish = Int where 0 <= it < 6
+
+// What a collector has carried since childhood, rightly or wrongly.
+pub data Recollection { detail: Detail, strength: Strength }
+
+pub data Witness {
+  recollections: [Recollection; 6],  // by feature
+  best_seen: Feature,                // one of their two strong features, which the player is told
+}
+
+pub data Meeting { host: Collector, guest: Collector }
+
+pub data Deal {
+  sticker: Sticker,
+  flourishes: [Flourish; 6],  // the real ones, by feature
+  witnesses: [Witness; 5],    // by collector
+  evenings: List<List<Meeting>>,
+  rumor: Detail,  // what the editor hopes to hear
+}
+
+// The percentages of memories that start out wrong, and of rumors that are true.
+const strong_mistake_percent = 75
+const dim_mistake_percent = 15
+const true_rumor_percent = 25
+
+pub fn Deal.new(seed: Int) -> Deal {
+  var rng = random.new(seed)
+  sticker = Sticker.random(edit rng)
+  flourishes: [Flourish; 6] = arrays.filled_by(_ => rng.below(6))
+  witnesses = deal_witnesses(sticker, edit rng)
+
+  var evenings = List<List<Meeting>>()
+  for _ in 1..days { evenings.push(deal_evening(edit rng)) }
+
+  rumored = Feature.all[rng.below(6)]
+  rumor = distort(sticker.detail(rumored), 100 - true_rumor_percent, edit rng)
+  Deal { sticker, flourishes, witnesses, evenings, rumor }
+}
+
+pub fn Deal.recollection(self, collector: Collector, feature: Feature) -> Recollection {
+  @witnesses[Int(collector)].recollections[Int(feature)]
+}
+
+pub fn Deal.real_flourish(self, feature: Feature) -> Flourish { @flourishes[Int(feature)] }
+
+// What a collector adds to a detail that they never saw.
+pub fn Deal.imagined_flourish(self, collector: Collector, feature: Feature) -> Flourish {
+  // Nobody imagines the real flourish, or the same one as somebody else.
+  claim result != @real_flourish(feature)
+  claim every other: Collector {
+    if other != collector { result != (@real_flourish(feature) + 1 + Int(other)) % 6 }
+  }
+
+  (@real_flourish(feature) + 1 + Int(collector)) % 6
+}
+
+// The features and the collectors are lined up alternately, in a random order, and each collector
+// is sure of the feature on either side. They're right about the one on their left, and the last
+// is right about both, so every feature has a true witness. The other four are often mistaken.
+fn deal_witnesses(sticker: Sticker, edit rng: random.Rng) -> [Witness; 5] {
+  var features = copy Feature.all, places = [0, 1, 2, 3, 4]
+  rng.shuffle(edit features)
+  rng.shuffle(edit places)
+
+  arrays.map(places, place => {
+    mistake_percent = if place == 4 { 0 } else { strong_mistake_percent }
+    deal_witness(sticker, features[place], features[place + 1], mistake_percent, edit rng)
+  })
+}
+
+fn deal_witness(
+  sticker: Sticker,
+  left: Feature,
+  right: Feature,
+  right_mistake_percent: Int,
+  edit rng: random.Rng,
+) -> Witness {
+  var weak_strengths: List<Strength> = [:faint, :hazy, :hazy, :fair]
+  rng.shuffle(edit weak_strengths)
+
+  recollections: [Recollection; 6] = arrays.filled_by(index => {
+    feature = Feature.all[index]
+    truth = sticker.detail(feature)
+    if feature == left {
+      Recollection { detail: truth, strength: :strong }
+    } else if feature == right {
+      Recollection { detail: distort(truth, right_mistake_percent, edit rng), strength: :strong }
+    } else {
+      strength = weak_strengths.pop() else panic("four features are weak")
+      Recollection { detail: distort(truth, dim_mistake_percent, edit rng), strength }
+    }
+  })
+
+  Witness { recollections, best_seen: if rng.below(2) == 0 { left } else { right } }
+}
+
+// Returns a wrong detail `percent` times in 100, and otherwise the truth. The likeliest wrong one
+// is the lookalike, which a gist can't rule out.
+fn distort(truth: Detail, percent: Int, edit rng: random.Rng) -> Detail {
+  if rng.below(100) >= percent { return truth }
+  if rng.below(3) == 0 { return truth.lookalike() }
+  rng.choice(truth.feature.details().filter(detail => detail != truth))
+    else panic("each feature has other details")
+}
+
+// Two pairs meet, and the fifth collector stays at home.
+fn deal_evening(edit rng: random.Rng) -> List<Meeting> {
+  out = rng.sample(Collector.all, 4)
+  [Meeting { host: out[0], guest: out[1] }, Meeting { host: out[2], guest: out[3] }]
+}
