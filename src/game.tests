@@ -42,3 +42,32 @@ test "a strong mistake is defended like the truth" {
   expect game.ask(:iris, :leading(:fez)) == :corrected(:bowler, 3)
   expect game.memory(:iris, :hat).source == :mistake
 }
+
+test "a planted detail travels from one collector to the next, with its flourish" {
+  var game = Game.new(fox_deal())
+  expect game.ask(:mabel, :leading(:rocket)) == :agreed(:rocket, 1)
+  expect game.pass_evening() == [Meeting { host: :mabel, guest: :dev }]
+  expect game.ask(:dev, :open(:ride)) == :named(:rocket)
+  expect game.ask(:len, :open(:ride)) == :blank
+
+  _ = game.pass_evening()
+  expect game.ask(:len, :leading(:canoe)) == :corrected(:rocket, 1)
+  expect game.ask(:otto, :open(:ride)) == :blank
+}
+
+test "both sides of a meeting are heard" {
+  var game = Game.new(fox_deal())
+  _ = game.ask(:mabel, :leading(:rocket))
+  _ = game.ask(:dev, :leading(:owl))
+  _ = game.pass_evening()
+  expect game.memory(:dev, :ride).detail == :rocket
+  expect game.memory(:mabel, :animal).detail == :owl
+}
+
+test "an original mistake spreads by itself, but not over a strong memory" {
+  var game = Game.new(fox_deal([(:mabel, :bowler, :strong), (:len, :fez, :strong)]))
+  _ = game.pass_evening()
+  _ = game.pass_evening()
+  expect game.memory(:dev, :hat).detail == :bowler
+  expect game.memory(:len, :hat).detail == :fez
+}
