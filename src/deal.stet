@@ -16,7 +16,7 @@ pub data Recollection { detail: Detail, strength: Strength }
 pub data Witness {
   recollections: [Recollection; 6],  // by feature
   best_seen: Feature,                // one of their two strong features, which the player is told
-}
+} where every index in 0..6 { Int(recollections[index].detail.feature) == index }
 
 pub data Meeting { host: Collector, guest: Collector }
 
@@ -101,6 +101,7 @@ fn deal_witness(
     }
   })
 
+  // allow(slow-guard): it only checks six items.
   Witness { recollections, best_seen: if rng.below(2) == 0 { left } else { right } }
 }
 

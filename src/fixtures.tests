@@ -1,3 +1,4 @@
+import arrays
 import ./collectors { Collector, Strength }
 import ./deal { Deal, Meeting, Recollection, Witness }
 import ./sticker { Detail, Feature, Sticker }
@@ -10,13 +11,11 @@ pub fn fox_sticker() -> Sticker {
 // given ones, and saw the hat best. One pair meets each evening: Mabel and Dev, then Dev and Len,
 // then Iris and Otto.
 pub fn fox_deal(memories: [(Collector, Detail, Strength)] = []) -> Deal {
-  faint = Recollection { detail: :fox, strength: :faint }
-  var witness = Witness { recollections: [faint; 6], best_seen: :hat }
-  for index, feature in Feature.all {
-    witness.recollections[index].detail = fox_sticker().detail(feature)
-  }
+  recollections: [Recollection; 6] = arrays.filled_by(index => {
+    Recollection { detail: fox_sticker().detail(Feature.all[index]), strength: :faint }
+  })
 
-  var witnesses = [witness; 5]
+  var witnesses = [Witness { recollections, best_seen: :hat }; 5]
   for (collector, detail, strength) in memories {
     witnesses[Int(collector)].recollections[Int(detail.feature)] = Recollection { detail, strength }
   }

@@ -35,6 +35,47 @@ pub type Game {
   // The real sticker never changes, and nor does the record of what people first recalled.
   claim every method { identical(@deal, old @deal) }
 
+  // A strong memory is never overwritten.
+  claim every method {
+    every collector: Collector, feature: Feature {
+      was = (old self).memory(collector, feature)
+      if was.strength == :strong { @memory(collector, feature) == was }
+    }
+  }
+
+  // Every memory is backed by the record, and so was every memory that was ever passed on.
+  claim every collector: Collector, feature: Feature {
+    memory = @minds[Int(collector)][Int(feature)]
+    memory.detail.feature == feature
+      and is_backed(collector, memory, @deal, @exchanges, @conversations)
+  }
+  claim every index, conversation in @conversations {
+    is_backed(conversation.speaker, conversation.told, @deal, @exchanges, @conversations)
+      and if conversation.told.source is :conversation(earlier) { earlier < index }
+  }
+
+// Whether the source that a memory names really gave that detail to that collector.
+spec fn is_backed(
+  owner: Collector,
+  memory: Memory,
+  deal: Deal,
+  exchanges: [Exchange],
+  conversations: [Conversation],
+) -> Bool {
+  detail = memory.detail
+  was_recalled = deal.recollection(owner, detail.feature).detail == detail
+  match memory.source {
+    :glimpse => was_recalled and deal.sticker.shows(detail)
+    :mistake => was_recalled and not deal.sticker.shows(detail)
+    :question(index) => index < exchanges.size
+      and exchanges[index].collector == owner
+      and exchanges[index].question == :leading(detail)
+    :conversation(index) => index < conversations.size
+      and conversations[index].listener == owner
+      and conversations[index].told.detail == detail
+  }
+}
+
 pub fn Game.new(take deal: Deal) -> Game {
   minds: [[Memory; 6]; 5] = arrays.filled_by(who => {
     arrays.filled_by(what => childhood_memory(deal, Collector.all[who], Feature.all[what]))
@@ -127,6 +168,63 @@ fn Game.tell(edit self, speaker: Collector, listener: Collector, topic: Feature)
 
   // Somebody who has just been won over can't wait to tell the next person.
   if after.detail != before.detail { @topics[Int(listener)] = topic }
+}
+
+pub type Origin = glimpse | mistake | question(Size)
+
+// A memory's history. It began in the head of `first_owner`, and `route` lists the conversations
+// that carried it from there, in order.
+pub data Trail { first_owner: Collector, origin: Origin, route: List<Conversation> }
+
+pub fn Game.trail(self, collector: Collector, feature: Feature) -> Trail {
+  spec detail = @memory(collector, feature).detail
+  spec recalled = @deal.recollection(result.first_owner, feature).detail
+  claim terminates
+
+  // A false memory began as an original mistake, or as a leading question that named that detail.
+  claim match result.origin {
+    :glimpse => recalled == detail and @deal.sticker.shows(detail)
+    :mistake => recalled == detail and not @deal.sticker.shows(detail)
+    :question(index) => index < @exchanges.size
+      and @exchanges[index].collector == result.first_owner
+      and @exchanges[index].question == :leading(detail)
+  }
+
+  // Conversations that really happened carried that detail all the way to this collector.
+  claim every step in result.route { @conversations.has(step) and step.told.detail == detail }
+  claim is_unbroken(result.first_owner, result.route, collector)
+
+  var owner = collector, memory = @memory(collector, feature), route = List<Conversation>()
+  loop {
+    invariant memory.detail == detail
+    invariant is_backed(owner, memory, @deal, @exchanges, @conversations)
+    invariant every step in route { @conversations.has(step) and step.told.detail == detail }
+    invariant is_unbroken(owner, route, collector)
+    decreases if memory.source is :conversation(index) { index + 1 } else { 0 }
+
+    origin: Origin = match memory.source {
+      :glimpse => :glimpse
+      :mistake => :mistake
+      :question(index) => :question(index)
+      :conversation(index) => {
+        conversation = @conversations[index]
+        route.insert(0, conversation)
+        owner = conversation.speaker
+        memory = conversation.told
+        continue
+      }
+    }
+
+    return Trail { first_owner: owner, origin, route }
+  }
+}
+
+// Whether each listener is the next speaker, from `first` to `last`.
+spec fn is_unbroken(first: Collector, route: [Conversation], last: Collector) -> Bool {
+  if route.is_empty() { return first == last }
+  route[0].speaker == first
+    and route[route.size - 1].listener == last
+    and every index in 1..route.size { route[index - 1].listener == route[index].speaker }
 }
 
 fn Memory.open_answer(self) -> Answer {

@@ -71,3 +71,51 @@ test "an original mistake spreads by itself, but not over a strong memory" {
   expect game.memory(:dev, :hat).detail == :bowler
   expect game.memory(:len, :hat).detail == :fez
 }
+
+test "a memory is traced through each conversation to the question that planted it" {
+  var game = Game.new(fox_deal([(:iris, :bowler, :strong)]))
+  _ = game.ask(:otto, :open(:ride))
+  _ = game.ask(:mabel, :leading(:rocket))
+  while not game.is_last_day() { _ = game.pass_evening() }
+
+  trail = game.trail(:len, :ride)
+  expect trail.first_owner == :mabel and trail.origin == :question(1)
+  expect trail.route.map(step => (step.day, step.listener)) == [(0, :dev), (1, :len)]
+  expect game.trail(:otto, :hat) is Trail { first_owner: :iris, origin: :mistake, .. }
+  expect game.trail(:otto, :ride) == Trail { first_owner: :otto, origin: :glimpse, route: [] }
+}
+
+type Move = ask(Collector, Question) | evening
+
+fn play(seed: Int, moves: [Move]) -> Game {
+  var game = Game.new(Deal.new(seed))
+  for move in moves {
+    match move {
+      :ask(collector, question) => _ = game.ask(collector, question)
+      :evening => if not game.is_last_day() { _ = game.pass_evening() }
+    }
+  }
+
+  game
+}
+
+test "leaving out the open questions changes nobody's beliefs" (seed: Int, moves: List<Move>) {
+  with_open = play(seed, moves)
+  without_open = play(seed, moves.filter(move => move is not :ask(_, :open(_))))
+  for collector in Collector.all {
+    for feature in Feature.all {
+      expect Memory { ..with_open.memory(collector, feature), source: :glimpse }
+        == Memory { ..without_open.memory(collector, feature), source: :glimpse }
+    }
+  }
+}
+
+test "a memory has the real flourish only if it began as a glimpse" (seed: Int, moves: List<Move>) {
+  game = play(seed, moves)
+  for collector in Collector.all {
+    for feature in Feature.all {
+      expect (game.memory(collector, feature).flourish == game.deal.real_flourish(feature))
+        == (game.trail(collector, feature).origin == :glimpse)
+    }
+  }
+}
