@@ -1,10 +1,9 @@
 // Everything that's left to chance is dealt here, before the first interview.
 import arrays
 import random
+import ./calendar
 import ./collectors { Collector, Strength }
 import ./sticker { Detail, Feature, Sticker }
-
-pub const days = 4
 
 // Each feature has six little extras, such as a dent in the hat, and this picks one of them. One is
 // on the real sticker, which leaves a different one for each collector to imagine.
@@ -40,7 +39,7 @@ pub fn Deal.new(seed: Int) -> Deal {
   witnesses = deal_witnesses(sticker, edit rng)
 
   var evenings = List<List<Meeting>>()
-  for _ in 1..days { evenings.push(deal_evening(edit rng)) }
+  for _ in 1..calendar.days { evenings.push(deal_evening(edit rng)) }
 
   rumored = Feature.all[rng.below(6)]
   rumor = distort(sticker.detail(rumored), 100 - true_rumor_percent, edit rng)

@@ -19,7 +19,7 @@ pub type Answer =
   | agreed(Detail, Flourish)
   | corrected(Detail, Flourish)
 
-pub data Exchange { collector: Collector, question: Question, answer: Answer }
+pub data Exchange { day: Size, collector: Collector, question: Question, answer: Answer }
 
 // One collector told another a memory, on the evening of `day`. It may not have been believed.
 pub data Conversation { day: Size, speaker: Collector, listener: Collector, told: Memory }
@@ -116,7 +116,7 @@ pub fn Game.ask(edit self, collector: Collector, question: Question) -> Answer {
   claim if question is :open(_) { @minds == old @minds and @topics == old @topics }
 
   // The record has exactly the questions that were asked.
-  claim @exchanges == old @exchanges + [Exchange { collector, question, answer: result }]
+  claim @exchanges == old @exchanges + [Exchange { day: @day, collector, question, answer: result }]
 
   before = @memory(collector, question.feature())
   answer = match question {
@@ -136,7 +136,7 @@ pub fn Game.ask(edit self, collector: Collector, question: Question) -> Answer {
     }
   }
 
-  @exchanges.push(Exchange { collector, question, answer })
+  @exchanges.push(Exchange { day: @day, collector, question, answer })
   answer
 }
 

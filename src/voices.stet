@@ -7,7 +7,7 @@ import ./sticker { Detail, Feature }
 // The portraits are the player's only clue to each collector's temper.
 table portrait(collector: Collector) -> Str {
   :mabel => "a retired school cook who hates to disappoint anyone. She saw it through a bus window"
-  :dev   => "a pharmacist, careful but open to reason. His cousin flashed it at him at a wedding"
+  :dev   => "a pharmacist, careful but open to reason. He saw it on a cousin's lunchbox"
   :iris  => "a former magistrate who has seldom changed her mind. She saw a teacher confiscate it"
   :len   => "a pub landlord who goes along with any good story. He nearly won it at marbles"
   :otto  => "a clock mender who thinks before he agrees. He watched it blow off the end of a pier"

@@ -1,0 +1,64 @@
+// The screens that explain the job.
+import ./collectors { Collector }
+import ./deal { Deal }
+import ./page { Page }
+import ./sticker { Feature }
+import ./voices
+
+pub fn opening(edit page: Page, deal: Deal, case_number: Int) {
+  page.heading("THE STICKER NOBODY HAD: case {case_number}")
+  page.paragraph("""
+    In 1974, every child collected Animals on the Move, and every album has the same gap: number
+    114. Five people say that they glimpsed it. Now a printer's proof has turned up in a sealed
+    envelope, and Gum & Paste magazine wants your description before it's opened.
+    """)
+  page.paragraph("""
+    "You have until Thursday night," says your editor. "And a reader swears that there was
+    {deal.rumor.phrase} on it. That would make a lovely cover, if anybody should mention it."
+    """)
+  people(edit page, deal)
+  options(edit page)
+  page.gap()
+  question_help(edit page)
+  page.item("  help          ", "the other commands, and some advice")
+}
+
+pub fn people(edit page: Page, deal: Deal) {
+  page.paragraph("The collectors:")
+  for collector in Collector.all {
+    page.item("  * ", voices.introduction(collector, deal.witnesses[Int(collector)].best_seen))
+  }
+}
+
+pub fn options(edit page: Page) {
+  page.paragraph("Each sticker in the album has one of each of these:")
+  for feature in Feature.all { page.item("  {feature.name.pad_end(10)}", choices(feature)) }
+}
+
+pub fn choices(feature: Feature) -> Text { feature.details().map(detail => detail.name).join(", ") }
+
+pub fn help(edit page: Page) {
+  page.gap()
+  question_help(edit page)
+  page.item("  people        ", "who the collectors are")
+  page.item("  options       ", "what a sticker can show")
+  page.item("  quit          ", "give up the story")
+  page.paragraph("""
+    You can ask in a sentence, as in "Len, what was it riding?" Any question that names a detail
+    is a leading one. A line that isn't understood costs nothing.
+    """)
+  page.paragraph("""
+    A leading question may jog a weak memory, or replace it for good, and both sound the same. So
+    a "no" tells you more than a "yes". Some people were also wrong to begin with, and in the
+    evenings they all compare notes.
+    """)
+  page.paragraph("""
+    Listen for the little extras in a vivid reply. If two people give the same one, either it's
+    real or it has been passed around.
+    """)
+}
+
+fn question_help(edit page: Page) {
+  page.item("  mabel hat     ", "an open question: a thin answer, but it does no harm")
+  page.item("  mabel crown   ", "a leading question: a vivid answer, but whose memory is it?")
+}
