@@ -40,6 +40,7 @@ pub fn choices(feature: Feature) -> Text { feature.details().map(detail => detai
 pub fn help(edit page: Page) {
   page.gap()
   question_help(edit page)
+  page.item("  notes         ", "all that you've heard so far")
   page.item("  people        ", "who the collectors are")
   page.item("  options       ", "what a sticker can show")
   page.item("  quit          ", "give up the story")

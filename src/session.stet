@@ -5,7 +5,9 @@ import ./collectors { Collector }
 import ./commands { Command, Confusion }
 import ./deal { Deal }
 import ./game { Game, Question }
+import ./notebook
 import ./page { Page }
+import ./sticker { Feature }
 import ./voices
 
 pub type Session { game: Game, pub readonly is_over: Bool = false }
@@ -29,6 +31,7 @@ pub fn Session.respond(edit self, line: Str) -> Page {
 fn Session.obey(edit self, edit page: Page, command: Command) {
   match command {
     :ask(collector, question) => @interview(edit page, collector, question)
+    :notes => notebook.all_notes(edit page, @game)
     :people => briefing.people(edit page, @game.deal)
     :options => briefing.options(edit page)
     :quit => {
@@ -77,6 +80,20 @@ fn Session.end_day(edit self, edit page: Page) {
   }
 
   for meeting in @game.pass_evening() {
-    page.line("{meeting.host.first_name} has {meeting.guest.first_name} over for a chat.")
+    host = meeting.host.first_name
+    guest = meeting.guest.first_name
+    page.item(
+      "",
+      """
+        {host} has {guest} over. {host} talks about the {@last_topic(meeting.host).name}, and
+        {guest} about the {@last_topic(meeting.guest).name}.
+        """,
+    )
   }
+}
+
+fn Session.last_topic(self, speaker: Collector) -> Feature {
+  latest = @game.conversations.last_where(conversation => conversation.speaker == speaker)
+    else panic("both people speak at a meeting")
+  latest.told.detail.feature
 }

@@ -15,7 +15,8 @@ test "a question is repeated as it was understood, and answered" {
 
 test "only a question that's understood uses up time" {
   var session = Session.new(fox_deal())
-  line = each("", "help", "people", "options", "mabel", "hat", "mabel sombrero", "len fox fez")
+  line =
+    each("", "help", "notes", "people", "options", "mabel", "hat", "mabel sombrero", "len fox fez")
   expect session.text_after(line).ends_with("[Monday: 4 questions left today]")
   expect session.game == Game.new(fox_deal())
 }
@@ -23,7 +24,8 @@ test "only a question that's understood uses up time" {
 test "the day's last question brings on the evening" {
   var session = Session.new(fox_deal())
   for _ in 0..3 { _ = session.respond("len hat") }
-  text = session.text_after("len hat")
-  expect text.contains("Monday evening") and text.contains("Mabel has Dev over")
+  text = session.text_after("dev owl")
+  expect text.contains("Monday evening")
+  expect text.contains("Mabel has Dev over. Mabel talks about the hat, and Dev about the animal.")
   expect text.ends_with("[Tuesday: 4 questions left today]")
 }
