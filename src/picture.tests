@@ -1,0 +1,32 @@
+import ./fixtures { fox_sticker }
+
+fn fox_sticker_with(detail: Detail) -> Sticker {
+  Sticker.of(Feature.all.map(feature => fox_sticker().detail(feature)) + [detail])
+    else panic("it has all six")
+}
+
+test "every detail fits, and looks different from the others" {
+  feature = each(Feature.all)
+  expect Set.of(feature.details().map(detail => draw(fox_sticker_with(detail)))).size == 6
+}
+
+test "the six details make one picture" {
+  expect draw(fox_sticker()).join("\n") == `
+    SSSSSSSSSSSSSSSSSSSSSSSSSSSSSSSSSSS
+    S     .-,      .           .      S
+    S    ( (            .          .  S
+    S     '-'  .            .         S
+    S             ___,     =H=        S
+    S            /___\*     H         S
+    S          /\_____/\    H         S
+    S          \ o   o /   .H.        S
+    S           '-\./-'__-( = )       S
+    S         <##/   \     '-'        S
+    S            U---U                S
+    S    (\___________________/)      S
+    S     \___________________/       S
+    S    ~ ~~ ~~~ ~~ ~~~ ~~ ~         S
+    S                         No.114  S
+    SSSSSSSSSSSSSSSSSSSSSSSSSSSSSSSSSSS
+    `
+}
