@@ -1,0 +1,126 @@
+// The ending: the real sticker, and where every false memory came from.
+import ./calendar { day_name }
+import ./collectors { Collector }
+import ./game { Game }
+import ./page { Page }
+import ./picture
+import ./sticker { Detail, Feature, Sticker }
+import ./voices { flourish_text }
+
+pub fn open(edit page: Page, game: Game, filed: Sticker) {
+  page.heading("The envelope is opened")
+  page.gap()
+  page.line(side_by_side("What you filed", "The real number 114"))
+  real_rows = picture.draw(game.deal.sticker)
+  for index, row in picture.draw(filed) { page.line(side_by_side(row, real_rows[index])) }
+
+  for feature in Feature.all { explain_feature(edit page, game, filed.detail(feature)) }
+  sum_up(edit page, game, filed)
+}
+
+fn side_by_side(left: Str, right: Str) -> Text { "{left.pad_end(picture.width)}      {right}" }
+
+fn explain_feature(edit page: Page, game: Game, filed: Detail) {
+  feature = filed.feature
+  real = game.deal.sticker.detail(feature)
+  verdict = if filed == real { "Right," } else { "Wrong. You said {filed.phrase}, but" }
+  flourish = flourish_text(feature, game.deal.real_flourish(feature))
+  page.gap()
+  page.item(feature.name.upper_ascii().pad_end(10), "{verdict} it was {real.phrase}. {flourish}.")
+
+  for collector in Collector.all {
+    if original_mistake(game, collector, feature) is some(text) { page.item("        - ", text) }
+  }
+
+  // Each memory comes after the one that it was caught from.
+  for collector in Collector.all.sorted_by(each => game.trail(each, feature).route.size) {
+    if acquired_memory(game, collector, feature) is some(text) {
+      is_players_doing = game.trail(collector, feature).origin is :question(_)
+      page.item(if is_players_doing { "        ! " } else { "        - " }, text)
+    }
+  }
+}
+
+table mistake_source(collector: Collector) -> Str {
+  :mabel => "her grandmother's cookie tin"
+  :dev   => "a poster at his dentist's"
+  :iris  => "the cover of her Latin primer"
+  :len   => "a fairground ride"
+  :otto  => "his nursery wallpaper"
+}
+
+fn original_mistake(game: Game, collector: Collector, feature: Feature) -> Text? {
+  recalled = game.deal.recollection(collector, feature).detail
+  if game.deal.sticker.shows(recalled) { return none }
+  source = mistake_source(collector)
+  "{collector.first_name} was wrong from the start, with {recalled.phrase} from {source}."
+}
+
+// Returns none for a memory that its owner always had, or that goes back to a real glimpse.
+fn acquired_memory(game: Game, collector: Collector, feature: Feature) -> Text? {
+  detail = game.memory(collector, feature).detail
+  trail = game.trail(collector, feature)
+  name = collector.first_name
+  first_name = trail.first_owner.first_name
+  story = match (trail.origin, trail.route.last()) {
+    (:glimpse, _) | (:mistake, none) => return none
+    (:question(index), none) =>
+      "You put the {detail.name} in {name}'s head on {day_name(game.exchanges[index].day)}."
+    (:question(index), some(chat)) => """
+      {name} caught the {detail.name} from {chat.speaker.first_name} on {day_name(chat.day)}
+      evening. It began with your question to {first_name} on {day_name(game.exchanges[index].day)}.
+      """
+    (:mistake, some(chat)) => """
+      {name} caught the {detail.name} from {chat.speaker.first_name} on {day_name(chat.day)}
+      evening. It began as {first_name}'s mistake.
+      """
+  }
+
+  if game.deal.sticker.shows(detail) { return "{story} It happens to be true." }
+  if game.deal.sticker.shows(game.deal.recollection(collector, feature).detail) {
+    return "{story} Until then, {name} had it right."
+  }
+
+  story
+}
+
+// Lists a detail once for each collector who believes it because of a question.
+fn planted_memories(game: Game) -> List<Detail> {
+  Feature.all.flat_map(feature => {
+    Collector.all
+      .filter(collector => game.trail(collector, feature).origin is :question(_))
+      .map(collector => game.memory(collector, feature).detail)
+  })
+}
+
+fn sum_up(edit page: Page, game: Game, filed: Sticker) {
+  right = Feature.all.count(feature => game.deal.sticker.shows(filed.detail(feature)))
+  memories = planted_memories(game)
+  planted = Set.of(memories).keys()
+  inventions = planted.filter(detail => filed.shows(detail) and not game.deal.sticker.shows(detail))
+
+  page.heading("You got {right} of 6 right")
+  if planted.is_empty() {
+    page.line("You put nothing into anybody's head.")
+  } else {
+    count = memories.size.with_noun("memory is", "memories are")
+    page.item("", "You put these into their heads: {listed(planted)}. {count} now your work.")
+  }
+
+  if not inventions.is_empty() {
+    page.item("", "You printed what you had planted yourself: {listed(inventions)}.")
+  }
+
+  page.paragraph(last_word(right, planted.is_empty(), not inventions.is_empty()))
+}
+
+fn listed(details: [Detail]) -> Text { details.map(detail => "the {detail.name}").join(", ") }
+
+table last_word(right: Int, has_clean_hands: Bool, printed_an_invention: Bool) -> Str {
+  _     | _     | true => "The collectors write in to say that the proof must be a fake. They remember yours so well."
+  6     | true  | _    => "Your editor frames the article. Five people have their sticker back, and it's all their own."
+  6     | false | _    => "The article is perfect. But somebody is going to treasure a memory that you made."
+  4..=5 | true  | _    => "The magazine runs a small correction. The collectors would all talk to you again."
+  4..=5 | false | _    => "The magazine runs a small correction. Nobody can run one in the collectors' heads."
+  _     | _     | _    => "Your editor moves you to the crossword. It was a lovely sticker, though nobody ever had it."
+}
