@@ -20,6 +20,7 @@ pub fn opening(edit page: Page, deal: Deal, case_number: Int) {
   options(edit page)
   page.gap()
   question_help(edit page)
+  page.item("  file          ", "write your description, and see the real sticker")
   page.item("  help          ", "the other commands, and some advice")
 }
 
@@ -40,6 +41,7 @@ pub fn choices(feature: Feature) -> Text { feature.details().map(detail => detai
 pub fn help(edit page: Page) {
   page.gap()
   question_help(edit page)
+  page.item("  file          ", "write your description, or start it with \"file fox fez\"")
   page.item("  notes         ", "all that you've heard so far")
   page.item("  people        ", "who the collectors are")
   page.item("  options       ", "what a sticker can show")

@@ -12,7 +12,6 @@ pub type Command =
   | people
   | options
   | help
-  | back
   | quit
   | nothing
 
@@ -39,7 +38,6 @@ pub fn parse(line: Str) -> Command {
     ["people"] | ["who"] => :people
     ["options"] | ["list"] => :options
     ["help"] => :help
-    ["back"] => :back
     ["quit"] | ["exit"] => :quit
     ["file", ..] => {
       found = find_keywords(words[1..])

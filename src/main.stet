@@ -24,7 +24,7 @@ fn show(page: Page) {
 fn play(case_number: Int) {
   var session = Session.new(Deal.new(case_number)), input = io.stdin()
   show(session.opening(case_number))
-  while not session.is_over {
+  while not session.is_over() {
     // The end of the input counts as quitting.
     line = input.read_line()?.utf8_lossy() else "quit"
     show(session.respond(line))

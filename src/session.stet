@@ -4,15 +4,23 @@ import ./calendar { day_name, questions_per_day }
 import ./collectors { Collector }
 import ./commands { Command, Confusion }
 import ./deal { Deal }
+import ./envelope
 import ./game { Game, Question }
 import ./notebook
 import ./page { Page }
-import ./sticker { Feature }
+import ./sticker { Detail, Feature, Sticker }
 import ./voices
 
-pub type Session { game: Game, pub readonly is_over: Bool = false }
+// While filing, the player's draft lacks at least one feature.
+type Phase = interviewing | filing(List<Detail>) | over
+
+pub type Session { game: Game, phase: Phase = :interviewing }
+  // Whatever the player types, the sticker in the envelope is the one that was dealt.
+  claim every method { identical(@game.deal, old @game.deal) }
 
 pub fn Session.new(take deal: Deal) -> Session { Session { game: Game.new(deal) } }
+
+pub fn Session.is_over(self) -> Bool { @phase is :over }
 
 pub fn Session.opening(self, case_number: Int) -> Page {
   var page = Page()
@@ -24,22 +32,26 @@ pub fn Session.opening(self, case_number: Int) -> Page {
 pub fn Session.respond(edit self, line: Str) -> Page {
   var page = Page()
   @obey(edit page, commands.parse(line)) catch confusion { page.paragraph(explanation(confusion)) }
-  if not @is_over { @prompt(edit page) }
+  @prompt(edit page)
   page
 }
 
 fn Session.obey(edit self, edit page: Page, command: Command) {
   match command {
+    :ask(_, _) if @questions_left_today() == 0 => page.paragraph("There's no time to ask anybody.")
     :ask(collector, question) => @interview(edit page, collector, question)
+    :file(details) => @add_to_draft(edit page, details)
+    :details(details) if @phase is :filing(_) => @add_to_draft(edit page, details)
+    :details(_) => page.paragraph(explanation(:no_collector))
     :notes => notebook.all_notes(edit page, @game)
     :people => briefing.people(edit page, @game.deal)
     :options => briefing.options(edit page)
     :quit => {
       page.paragraph("You give up the story, and the envelope stays sealed.")
-      @is_over = true
+      @phase = :over
     }
+    :help => briefing.help(edit page)
     :nothing => {}
-    else => briefing.help(edit page)
   }
 }
 
@@ -59,11 +71,40 @@ fn Session.questions_left_today(self) -> Int {
 }
 
 fn Session.prompt(self, edit page: Page) {
-  left = @questions_left_today().with_noun("question", "questions")
-  page.paragraph("[{day_name(@game.day)}: {left} left today]")
+  match @phase {
+    :interviewing => {
+      left = @questions_left_today().with_noun("question", "questions")
+      page.paragraph("[{day_name(@game.day)}: {left} left today]")
+    }
+    :filing(draft) => {
+      feature = Feature.all.first_where(each => not draft.any(detail => detail.feature == each))
+        else panic("a complete draft is filed at once")
+      notebook.feature_notes(edit page, @game, feature)
+      page.paragraph("[Which {feature.name}? {briefing.choices(feature)}]")
+    }
+    :over => {}
+  }
+}
+
+// Files the draft as soon as it has all six features.
+fn Session.add_to_draft(edit self, edit page: Page, details: [Detail]) {
+  var draft = if @phase is :filing(so_far) { copy so_far } else { List<Detail>() }
+  draft.extend(details)
+  if Sticker.of(draft) is some(filed) {
+    envelope.open(edit page, @game, filed)
+    @phase = :over
+    return
+  }
+
+  if @phase is :interviewing {
+    page.paragraph("You start to write. To tear it up and carry on, ask another question.")
+  }
+
+  @phase = :filing(draft)
 }
 
 fn Session.interview(edit self, edit page: Page, collector: Collector, question: Question) {
+  @phase = :interviewing
   answer = @game.ask(collector, question)
   page.gap()
   page.item("You:".pad_end(7), "\"{voices.question_text(question)}\"")
@@ -74,8 +115,8 @@ fn Session.interview(edit self, edit page: Page, collector: Collector, question:
 fn Session.end_day(edit self, edit page: Page) {
   page.heading("{day_name(@game.day)} evening")
   if @game.is_last_day() {
-    page.line("The magazine is going to press.")
-    @is_over = true
+    page.line("The magazine is going to press. It's time to write your description.")
+    @phase = :filing([])
     return
   }
 

@@ -15,8 +15,18 @@ test "a question is repeated as it was understood, and answered" {
 
 test "only a question that's understood uses up time" {
   var session = Session.new(fox_deal())
-  line =
-    each("", "help", "notes", "people", "options", "mabel", "hat", "mabel sombrero", "len fox fez")
+  line = each(
+    "",
+    "help",
+    "notes",
+    "people",
+    "options",
+    "mabel",
+    "hat",
+    "fez",
+    "mabel sombrero",
+    "len fox fez",
+  )
   expect session.text_after(line).ends_with("[Monday: 4 questions left today]")
   expect session.game == Game.new(fox_deal())
 }
@@ -28,4 +38,58 @@ test "the day's last question brings on the evening" {
   expect text.contains("Monday evening")
   expect text.contains("Mabel has Dev over. Mabel talks about the hat, and Dev about the animal.")
   expect text.ends_with("[Tuesday: 4 questions left today]")
+}
+
+test "a whole description can be filed in one line" {
+  var session = Session.new(fox_deal())
+  expect session.text_after("file cat fez banjo canoe moon stars").contains("You got 4 of 6 right")
+  expect session.is_over()
+}
+
+test "the form asks for what's missing, and an earlier answer can be changed" {
+  var session = Session.new(fox_deal())
+  expect session.text_after("file cat banjo")
+    .ends_with("[Which hat? bowler, stetson, crown, helmet, fez, nightcap]")
+  expect session.text_after("fez").contains("[Which ride?")
+  expect session.text_after("fox").contains("[Which ride?")
+  expect session.text_after("canoe, moon").contains("[Which border?")
+  expect session.text_after("rope").contains("You got 6 of 6 right")
+}
+
+test "asking a question tears up the draft" {
+  var session = Session.new(fox_deal())
+  _ = session.respond("file cat")
+  expect session.text_after("dev hat").ends_with("[Monday: 3 questions left today]")
+  expect session.text_after("file").contains("[Which animal?")
+}
+
+test "after sixteen questions, there's only the description to write" {
+  var session = Session.new(fox_deal())
+  for _ in 0..15 { _ = session.respond("len hat") }
+  expect session.text_after("len hat").contains("[Which animal?")
+  expect session.text_after("len crown").starts_with("There's no time to ask anybody.")
+  expect session.game.exchanges.size == 16
+}
+
+type Input = open(Collector, Feature) | leading(Collector, Detail) | detail(Detail) | file | notes
+
+test "any playthrough ends with the sticker that was dealt" (seed: Int, inputs: List<Input>) {
+  var session = Session.new(Deal.new(seed)), lines = session.opening(seed).lines
+  typed = inputs.map(input => match input {
+    :open(collector, feature) => "{collector.name} {feature.name}"
+    :leading(collector, detail) => "{collector.name} {detail.name}"
+    :detail(detail) => "{detail.name}"
+    :file => "file"
+    :notes => "notes"
+  })
+
+  for line in typed + ["file fox fez banjo canoe moon rope"] {
+    if not session.is_over() { lines += session.respond(line).lines }
+  }
+
+  expect lines.all(line => line.size <= 78 and not line.has('\n'))
+  for feature in Feature.all {
+    verdict = lines.last_where(line => line.starts_with(feature.name.upper_ascii())) else ""
+    expect verdict.contains("it was {Deal.new(seed).sticker.detail(feature).phrase}.")
+  }
 }
