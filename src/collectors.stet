@@ -2,8 +2,8 @@
 
 pub type Temper = eager | steady | stubborn
 
-// A faint memory yields nothing to an open question. A hazy or a fair one yields its gist, so the
-// player can't tell those two apart.
+// An open question gets nothing from a faint or a hazy memory, the gist of a fair one, and the
+// detail itself from a strong one.
 pub type Strength = faint | hazy | fair | strong
 
 pub table Collector | first_name: Str | temper: Temper {

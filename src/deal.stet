@@ -84,7 +84,7 @@ fn deal_witness(
   right_mistake_percent: Int,
   edit rng: random.Rng,
 ) -> Witness {
-  var weak_strengths: List<Strength> = [:faint, :hazy, :hazy, :fair]
+  var weak_strengths: List<Strength> = [:faint, :hazy, :fair, :fair]
   rng.shuffle(edit weak_strengths)
 
   recollections: [Recollection; 6] = arrays.filled_by(index => {

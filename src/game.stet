@@ -229,8 +229,8 @@ spec fn is_unbroken(first: Collector, route: [Conversation], last: Collector) ->
 
 fn Memory.open_answer(self) -> Answer {
   match @strength {
-    :faint => :blank
-    :hazy | :fair => :gist(@detail.gist)
+    :faint | :hazy => :blank
+    :fair => :gist(@detail.gist)
     :strong => :named(@detail)
   }
 }

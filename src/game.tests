@@ -4,7 +4,7 @@ test "an open question gets a name, a gist or nothing, by the memory's strength"
   var game = Game.new(fox_deal([(:mabel, :fez, :strong), (:dev, :fez, :fair), (:len, :fez, :hazy)]))
   expect game.ask(:mabel, :open(:hat)) == :named(:fez)
   expect game.ask(:dev, :open(:hat)) == :gist("something with a tassel")
-  expect game.ask(:len, :open(:hat)) == :gist("something with a tassel")
+  expect game.ask(:len, :open(:hat)) == :blank
   expect game.ask(:otto, :open(:hat)) == :blank
 }
 

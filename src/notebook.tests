@@ -1,7 +1,7 @@
 import ./fixtures { fox_deal }
 
 test "notes list a feature's answers and chats in order" {
-  var game = Game.new(fox_deal([(:iris, :fez, :hazy)])), page = Page()
+  var game = Game.new(fox_deal([(:iris, :fez, :fair)])), page = Page()
   _ = game.ask(:iris, :open(:hat))
   _ = game.ask(:iris, :leading(:crown))
   _ = game.ask(:mabel, :leading(:crown))
