@@ -27,7 +27,7 @@ const filler_words = """
   a about an and any anything are around ask at be behind by can could couldn did didn do does had
   has have he her him his i if in is it its kind like look looked made maybe me of on one or over
   perhaps please recall remember s saw see she sort sticker suggest surely t tell that the there
-  think to top under was wasn were weren what whether which with you your
+  think to under was wasn were weren what whether which with you your
   """
 
 pub fn parse(line: Str) -> Command {

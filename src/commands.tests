@@ -26,6 +26,7 @@ test "no filler word is a key word" {
 test "a doubtful question is refused" {
   expect parse("mabel hat crwon") fails :unknown_word("crwon")
   expect parse("mabel hat 👑") fails :unknown_word("👑")
+  expect parse("len, was it a top hat?") fails :unknown_word("top")
   expect parse("hat") fails :no_collector
   expect parse("mabel dev hat") fails :several_collectors
   expect parse("ask mabel") fails :no_topic

@@ -104,7 +104,7 @@ fn sum_up(edit page: Page, game: Game, filed: Sticker) {
     page.line("You put nothing into anybody's head.")
   } else {
     count = memories.size.with_noun("memory is", "memories are")
-    page.item("", "You put these into their heads: {listed(planted)}. {count} now your work.")
+    page.item("", "What you put into their heads: {listed(planted)}. {count} now your work.")
   }
 
   if not inventions.is_empty() {

@@ -3,7 +3,7 @@ import ./briefing
 import ./calendar { day_name, questions_per_day }
 import ./collectors { Collector }
 import ./commands { Command, Confusion }
-import ./deal { Deal }
+import ./deal { Deal, Meeting }
 import ./envelope
 import ./game { Game, Question }
 import ./notebook
@@ -120,16 +120,19 @@ fn Session.end_day(edit self, edit page: Page) {
     return
   }
 
-  for meeting in @game.pass_evening() {
-    host = meeting.host.first_name
-    guest = meeting.guest.first_name
-    page.item(
-      "",
-      """
-        {host} has {guest} over. {host} talks about the {@last_topic(meeting.host).name}, and
-        {guest} about the {@last_topic(meeting.guest).name}.
-        """,
-    )
+  for meeting in @game.pass_evening() { page.item("", @gossip(meeting)) }
+}
+
+// The player hears what each of them talked about, but not what they said.
+fn Session.gossip(self, meeting: Meeting) -> Text {
+  host = meeting.host.first_name
+  guest = meeting.guest.first_name
+  host_topic = @last_topic(meeting.host).name
+  guest_topic = @last_topic(meeting.guest).name
+  if host_topic == guest_topic {
+    "{host} has {guest} over. They both talk about the {host_topic}."
+  } else {
+    "{host} has {guest} over. {host} talks about the {host_topic}, and {guest} the {guest_topic}."
   }
 }
 

@@ -36,7 +36,7 @@ test "the day's last question brings on the evening" {
   for _ in 0..3 { _ = session.respond("len hat") }
   text = session.text_after("dev owl")
   expect text.contains("Monday evening")
-  expect text.contains("Mabel has Dev over. Mabel talks about the hat, and Dev about the animal.")
+  expect text.contains("Mabel has Dev over. Mabel talks about the hat, and Dev the animal.")
   expect text.ends_with("[Tuesday: 4 questions left today]")
 }
 
