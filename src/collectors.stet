@@ -14,6 +14,11 @@ pub table Collector | first_name: Str | temper: Temper {
   otto              | "Otto"          | :steady
 }
 
+// Makes an array that's indexed by `Int(collector)`.
+pub fn by_collector<T>(make: fn(Collector) -> T) -> [T; 5] {
+  [make(:mabel), make(:dev), make(:iris), make(:len), make(:otto)]
+}
+
 // Whether a memory is lost when somebody puts forward a different detail.
 pub table gives_way(temper: Temper, strength: Strength) -> Bool {
   _                 | :faint => true

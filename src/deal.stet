@@ -1,9 +1,8 @@
 // Everything that's left to chance is dealt here, before the first interview.
-import arrays
 import random
 import ./calendar
-import ./collectors { Collector, Strength }
-import ./sticker { Detail, Feature, Sticker }
+import ./collectors { Collector, Strength, by_collector }
+import ./sticker { Detail, Feature, Sticker, by_feature }
 
 // Each feature has six little extras, such as a dent in the hat, and this picks one of them. One is
 // on the real sticker, which leaves a different one for each collector to imagine.
@@ -35,7 +34,7 @@ const true_rumor_percent = 25
 pub fn Deal.new(seed: Int) -> Deal {
   var rng = random.new(seed)
   sticker = Sticker.random(edit rng)
-  flourishes: [Flourish; 6] = arrays.filled_by(_ => rng.below(6))
+  flourishes: [Flourish; 6] = by_feature(_ => rng.below(6))
   witnesses = deal_witnesses(sticker, edit rng)
 
   var evenings = List<List<Meeting>>()
@@ -71,7 +70,8 @@ fn deal_witnesses(sticker: Sticker, edit rng: random.Rng) -> [Witness; 5] {
   rng.shuffle(edit features)
   rng.shuffle(edit places)
 
-  arrays.map(places, place => {
+  by_collector(collector => {
+    place = places[Int(collector)]
     mistake_percent = if place == 4 { 0 } else { strong_mistake_percent }
     deal_witness(sticker, features[place], features[place + 1], mistake_percent, edit rng)
   })
@@ -87,8 +87,7 @@ fn deal_witness(
   var weak_strengths: List<Strength> = [:faint, :hazy, :fair, :fair]
   rng.shuffle(edit weak_strengths)
 
-  recollections: [Recollection; 6] = arrays.filled_by(index => {
-    feature = Feature.all[index]
+  recollections = by_feature(feature => {
     truth = sticker.detail(feature)
     if feature == left {
       Recollection { detail: truth, strength: :strong }

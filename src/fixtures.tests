@@ -1,7 +1,6 @@
-import arrays
 import ./collectors { Collector, Strength }
 import ./deal { Deal, Meeting, Recollection, Witness }
-import ./sticker { Detail, Feature, Sticker }
+import ./sticker { Detail, Sticker, by_feature }
 
 pub fn fox_sticker() -> Sticker {
   Sticker.of([:fox, :fez, :banjo, :canoe, :moon, :rope]) else panic("it has all six")
@@ -11,8 +10,8 @@ pub fn fox_sticker() -> Sticker {
 // given ones, and saw the hat best. One pair meets each evening: Mabel and Dev, then Dev and Len,
 // then Iris and Otto.
 pub fn fox_deal(memories: [(Collector, Detail, Strength)] = []) -> Deal {
-  recollections: [Recollection; 6] = arrays.filled_by(index => {
-    Recollection { detail: fox_sticker().detail(Feature.all[index]), strength: :faint }
+  recollections = by_feature(feature => {
+    Recollection { detail: fox_sticker().detail(feature), strength: :faint }
   })
 
   var witnesses = [Witness { recollections, best_seen: :hat }; 5]

@@ -1,8 +1,7 @@
 // What the collectors believe, and the only ways in which that can change.
-import arrays
-import ./collectors { Collector, Strength, gives_way }
+import ./collectors { Collector, Strength, by_collector, gives_way }
 import ./deal { Deal, Flourish, Meeting }
-import ./sticker { Detail, Feature }
+import ./sticker { Detail, Feature, by_feature }
 
 // How a memory got into somebody's head. The numbers index the game's exchanges and conversations.
 pub type Source = glimpse | mistake | question(Size) | conversation(Size)
@@ -77,11 +76,8 @@ spec fn is_backed(
 }
 
 pub fn Game.new(take deal: Deal) -> Game {
-  minds: [[Memory; 6]; 5] = arrays.filled_by(who => {
-    arrays.filled_by(what => childhood_memory(deal, Collector.all[who], Feature.all[what]))
-  })
-
-  topics = arrays.map(deal.witnesses, witness => witness.best_seen)
+  minds = by_collector(owner => by_feature(feature => childhood_memory(deal, owner, feature)))
+  topics = by_collector(owner => deal.witnesses[Int(owner)].best_seen)
   Game { deal, minds, topics }
 }
 

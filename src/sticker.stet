@@ -51,6 +51,11 @@ pub table Detail | feature: Feature | phrase: Str    | gist: Str {
   rope           | :border          | "rope"         | "something you could tie up a boat with"
 }
 
+// Makes an array that's indexed by `Int(feature)`.
+pub fn by_feature<T>(make: fn(Feature) -> T) -> [T; 6] {
+  [make(:animal), make(:hat), make(:prop), make(:ride), make(:backdrop), make(:border)]
+}
+
 pub fn Feature.details(self) -> List<Detail> { Detail.all.filter(detail => detail.feature == self) }
 
 // The other detail that has the same gist.
