@@ -32,6 +32,11 @@ const dim_mistake_percent = 15
 const true_rumor_percent = 25
 
 pub fn Deal.new(seed: Int) -> Deal {
+  // The case is fair: for each feature, somebody remembers the truth strongly.
+  claim every feature: Feature {
+    any witness in result.witnesses { is_sure_of_truth(witness, result.sticker, feature) }
+  }
+
   var rng = random.new(seed)
   sticker = Sticker.random(edit rng)
   flourishes: [Flourish; 6] = by_feature(_ => rng.below(6))
@@ -53,28 +58,58 @@ pub fn Deal.real_flourish(self, feature: Feature) -> Flourish { @flourishes[Int(
 
 // What a collector adds to a detail that they never saw.
 pub fn Deal.imagined_flourish(self, collector: Collector, feature: Feature) -> Flourish {
-  // Nobody imagines the real flourish, or the same one as somebody else.
-  claim result != @real_flourish(feature)
-  claim every other: Collector {
-    if other != collector { result != (@real_flourish(feature) + 1 + Int(other)) % 6 }
-  }
-
   (@real_flourish(feature) + 1 + Int(collector)) % 6
+}
+
+// Nobody imagines the real flourish, or the same one as somebody else.
+pub proof fn imagined_flourishes_differ(deal: Deal, feature: Feature, a: Collector, b: Collector) {
+  claim deal.imagined_flourish(a, feature) != deal.real_flourish(feature)
+  claim if a != b {
+    deal.imagined_flourish(a, feature) != deal.imagined_flourish(b, feature)
+  }
+}
+
+spec fn is_sure_of_truth(witness: Witness, sticker: Sticker, feature: Feature) -> Bool {
+  recalled = witness.recollections[Int(feature)]
+  recalled.detail == sticker.detail(feature) and recalled.strength == :strong
 }
 
 // The features and the collectors are lined up alternately, in a random order, and each collector
 // is sure of the feature on either side. They're right about the one on their left, and the last
 // is right about both, so every feature has a true witness. The other four are often mistaken.
 fn deal_witnesses(sticker: Sticker, edit rng: random.Rng) -> [Witness; 5] {
+  claim every feature: Feature {
+    any witness in result { is_sure_of_truth(witness, sticker, feature) }
+  }
+
   var features = copy Feature.all, places = [0, 1, 2, 3, 4]
   rng.shuffle(edit features)
   rng.shuffle(edit places)
 
-  by_collector(collector => {
+  witnesses = by_collector(collector => {
     place = places[Int(collector)]
     mistake_percent = if place == 4 { 0 } else { strong_mistake_percent }
     deal_witness(sticker, features[place], features[place + 1], mistake_percent, edit rng)
   })
+
+  prove features.size == 6
+  prove every feature: Feature { features.has(feature) }
+  prove every place in 0..5 { places.has(place) } by { cases place }
+  prove every at in 0..5 {
+    is_sure_of_truth(witnesses[at], sticker, features[places[at]])
+  }
+
+  prove every at in 0..5 {
+    if places[at] == 4 { is_sure_of_truth(witnesses[at], sticker, features[5]) }
+  }
+
+  prove every place in 0..6 {
+    any witness in witnesses { is_sure_of_truth(witness, sticker, features[place]) }
+  } by {
+    cases place
+  }
+
+  witnesses
 }
 
 fn deal_witness(
@@ -84,6 +119,9 @@ fn deal_witness(
   right_mistake_percent: Int,
   edit rng: random.Rng,
 ) -> Witness {
+  claim is_sure_of_truth(result, sticker, left)
+  claim if right_mistake_percent == 0 { is_sure_of_truth(result, sticker, right) }
+
   var weak_strengths: List<Strength> = [:faint, :hazy, :fair, :fair]
   rng.shuffle(edit weak_strengths)
 

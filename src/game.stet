@@ -111,6 +111,18 @@ pub fn Game.ask(edit self, collector: Collector, question: Question) -> Answer {
   // An open question changes no memory, and not even what people will talk about.
   claim if question is :open(_) { @minds == old @minds and @topics == old @topics }
 
+  // It can only name a detail that the collector already believed in.
+  claim if result is :named(detail) {
+    (old self).memory(collector, question.feature()).detail == detail
+  }
+
+  // A leading question can only change the memory that it's about.
+  claim every other: Collector, feature: Feature {
+    if other != collector or feature != question.feature() {
+      @memory(other, feature) == (old self).memory(other, feature)
+    }
+  }
+
   // The record has exactly the questions that were asked.
   claim @exchanges == old @exchanges + [Exchange { day: @day, collector, question, answer: result }]
 
