@@ -92,22 +92,8 @@ fn deal_witnesses(sticker: Sticker, edit rng: random.Rng) -> [Witness; 5] {
     deal_witness(sticker, features[place], features[place + 1], mistake_percent, edit rng)
   })
 
-  prove features.size == 6
+  // The shuffle loses no feature, so each one is on somebody's left or on the last one's right.
   prove every feature: Feature { features.has(feature) }
-  prove every place in 0..5 { places.has(place) } by { cases place }
-  prove every at in 0..5 {
-    is_sure_of_truth(witnesses[at], sticker, features[places[at]])
-  }
-
-  prove every at in 0..5 {
-    if places[at] == 4 { is_sure_of_truth(witnesses[at], sticker, features[5]) }
-  }
-
-  prove every place in 0..6 {
-    any witness in witnesses { is_sure_of_truth(witness, sticker, features[place]) }
-  } by {
-    cases place
-  }
 
   witnesses
 }

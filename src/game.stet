@@ -207,6 +207,8 @@ pub fn Game.trail(self, collector: Collector, feature: Feature) -> Trail {
     invariant memory.detail == detail
     invariant is_backed(owner, memory, @deal, @exchanges, @conversations)
     invariant every step in route { @conversations.has(step) and step.told.detail == detail }
+
+    // The route grows backward from the collector, and always starts at the current owner.
     invariant is_unbroken(owner, route, collector)
     decreases if memory.source is :conversation(index) { index + 1 } else { 0 }
 
