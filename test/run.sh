@@ -2,9 +2,34 @@
 # Plays the built program, $PROGRAM, in an empty folder.
 set -eu
 
-printf 'mabel hat\nlen crown\n' > moves
+expect_text() {
+  grep -qF -- "$2" "$1" || { echo "expected '$2' in $1, but got: $(tail -n 60 "$1")"; exit 1; }
+}
+
+# The README's examples, and then the real sticker of case 7.
+cat > moves <<'MOVES'
+otto hat
+Otto, what was it wearing?
+mabel crown
+Mabel, wasn't it a crown?
+notes
+file walrus stetson balloon
+broomstick
+pyramids
+rope
+MOVES
 "$PROGRAM" --case 7 < moves > first
+expect_text first 'A crown, yes! Oh, you clever thing. It had a price tag hanging off it.'
+expect_text first "You put the crown in Mabel's head on Monday."
+expect_text first 'You got 6 of 6 right'
+
 "$PROGRAM" --case 7 < moves > second
 cmp first second
-grep -qF "It was wearing a crown, wasn't it?" first
-grep -qF '[Monday: 2 questions left today]' first
+
+echo 'file fox fez banjo canoe moon rope' | "$PROGRAM" > random
+expect_text random 'The real number 114'
+
+# A line may be any length.
+{ printf 'otto '; yes the | head -n 1000000 | tr '\n' ' '; echo hat; } > long
+"$PROGRAM" --case 7 < long > out
+expect_text out '[Monday: 3 questions left today]'
