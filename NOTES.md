@@ -14,3 +14,21 @@
 4. I'm only blamed for a detail that I really suggested, to that person.
 5. Only a weak memory can be overwritten.
 6. Every case is fair: for each part of the sticker, somebody remembers the truth strongly.
+
+## Other rules that a player would notice
+- Each collector starts out sure of two features. The introduction names one, and it may be a
+  mistake. Of the other four memories, two yield a gist to an open question, and two yield nothing.
+- Mabel and Len give up any memory that isn't strong. Dev and Otto keep one that yields a gist.
+  Iris gives up only her faintest.
+- After a leading question or a chat about a feature, the listener's memory of it is strong, whether
+  it changed or not. So a planted detail can't be taken back.
+- Suggesting what somebody already believes plants nothing, even if they're wrong.
+- Two pairs meet on each of the first three evenings. Each person brings up the feature that they
+  were last led on or won over about, or else the one that they saw best. The player hears the
+  topics, but not the details.
+- A vivid reply has a little extra. A memory from a real glimpse has the real one. A planted or
+  mistaken memory has one that its first owner made up, and it travels with the memory.
+- A line with an unknown word, two collectors or two topics is refused, and costs no question.
+- A description needs all six features, and is filed as soon as it has them. Until then, naming
+  another detail for a feature replaces the earlier one, and asking a question discards the draft.
+- Quitting, or the end of the input, ends the game without showing the sticker.
