@@ -25,7 +25,7 @@ Here is `mabel crown` in case 7. Until you asked, she had never thought of a cro
 
 ## What's proved
 - An open question changes nobody's memory, or what they'll talk about, and only names a detail
-  that the collector already believed in. A leading question can change only the memory that it's
+  that the collector already believed in. A leading question changes no memory but the one that it's
   about. Telling the two kinds apart in a typed sentence is only tested.
 - Every false memory traces to somebody's original mistake, or to a leading question that you put
   to them about that very detail, through an unbroken chain of conversations that carried it.

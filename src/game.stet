@@ -76,6 +76,14 @@ spec fn is_backed(
 }
 
 pub fn Game.new(take deal: Deal) -> Game {
+  // Everybody starts with just what they were dealt, so a fair deal makes a fair game.
+  claim identical(result.deal, old deal)
+  claim every collector: Collector, feature: Feature {
+    memory = result.memory(collector, feature)
+    dealt = result.deal.witnesses[Int(collector)].recollections[Int(feature)]
+    memory.detail == dealt.detail and memory.strength == dealt.strength
+  }
+
   minds = by_collector(owner => by_feature(feature => childhood_memory(deal, owner, feature)))
   topics = by_collector(owner => deal.witnesses[Int(owner)].best_seen)
   Game { deal, minds, topics }
