@@ -119,9 +119,37 @@ pub fn Game.ask(edit self, collector: Collector, question: Question) -> Answer {
   // An open question changes no memory, and not even what people will talk about.
   claim if question is :open(_) { @minds == old @minds and @topics == old @topics }
 
-  // It can only name a detail that the collector already believed in.
-  claim if result is :named(detail) {
-    (old self).memory(collector, question.feature()).detail == detail
+  // It gets the detail of a strong memory, the gist of a fair one, and nothing from the rest.
+  spec was = (old self).memory(collector, question.feature())
+  claim if question is :open(_) {
+    match result {
+      :named(detail) => was.strength == :strong and detail == was.detail
+      :gist(gist) => was.strength == :fair and gist == was.detail.gist
+      :blank => was.strength is :faint | :hazy
+      :agreed(_, _) | :corrected(_, _) => false
+    }
+  }
+
+  // A leading question gets what they believe afterward, and a yes only if that was suggested.
+  claim if question is :leading(suggested) {
+    now = @memory(collector, suggested.feature)
+    match result {
+      :agreed(detail, flourish) =>
+        detail == suggested and detail == now.detail and flourish == now.flourish
+      :corrected(detail, flourish) =>
+        detail != suggested and detail == now.detail and flourish == now.flourish
+      :named(_) | :gist(_) | :blank => false
+    }
+  }
+
+  // It plants a different detail just where their memory gives way. Either way, they're now sure.
+  claim if question is :leading(suggested) {
+    now = @memory(collector, suggested.feature)
+    if suggested != was.detail and gives_way(collector.temper, was.strength) {
+      now.detail == suggested and now.strength == :strong
+    } else {
+      now == Memory { ..was, strength: :strong }
+    }
   }
 
   // A leading question can only change the memory that it's about.

@@ -23,14 +23,13 @@ test "the right suggestion revives a faint memory, with the real flourish, and p
 }
 
 test "how weak a memory has to be depends on its owner" {
-  (collector, strength, is_overwritten) = each(
-    (Collector.iris, Strength.faint, true),
-    (Collector.iris, Strength.hazy, false),
-    (Collector.dev, Strength.hazy, true),
-    (Collector.dev, Strength.fair, false),
-    (Collector.mabel, Strength.fair, true),
-    (Collector.mabel, Strength.strong, false),
-  )
+  collector = each(Collector.all)
+  strength = each(Strength.all)
+  is_overwritten = match collector {
+    :mabel | :len => strength != :strong
+    :dev | :otto => strength is :faint | :hazy
+    :iris => strength == :faint
+  }
 
   var game = Game.new(fox_deal([(collector, :fez, strength)]))
   answer = game.ask(collector, :leading(:crown))
