@@ -42,6 +42,17 @@ pub type Game {
     }
   }
 
+  // Only asking adds to the record of questions, and only an evening adds to that of chats.
+  claim every method except [ask] { @exchanges == old @exchanges }
+  claim every method except [pass_evening, tell] {
+    @conversations == old @conversations and @day == old @day
+  }
+
+  // Every chat was between two people whom the deal brought together that evening.
+  claim every conversation in @conversations {
+    have_met(@deal, conversation.day, conversation.speaker, conversation.listener)
+  }
+
   // Every memory is backed by the record, and so was every memory that was ever passed on.
   claim every collector: Collector, feature: Feature {
     memory = @minds[Int(collector)][Int(feature)]
@@ -52,6 +63,12 @@ pub type Game {
     is_backed(conversation.speaker, conversation.told, @deal, @exchanges, @conversations)
       and if conversation.told.source is :conversation(earlier) { earlier < index }
   }
+
+spec fn have_met(deal: Deal, day: Size, one: Collector, other: Collector) -> Bool {
+  day < deal.evenings.size
+    and (deal.evenings[day].has(Meeting { host: one, guest: other })
+      or deal.evenings[day].has(Meeting { host: other, guest: one }))
+}
 
 // Whether the source that a memory names really gave that detail to that collector.
 spec fn is_backed(
@@ -83,6 +100,9 @@ pub fn Game.new(take deal: Deal) -> Game {
     dealt = result.deal.witnesses[Int(collector)].recollections[Int(feature)]
     memory.detail == dealt.detail and memory.strength == dealt.strength
   }
+
+  // Nothing has happened yet.
+  claim result.day == 0 and result.exchanges.is_empty() and result.conversations.is_empty()
 
   minds = by_collector(owner => by_feature(feature => childhood_memory(deal, owner, feature)))
   topics = by_collector(owner => deal.witnesses[Int(owner)].best_seen)
@@ -189,9 +209,15 @@ pub fn Game.is_last_day(self) -> Bool { @day >= @deal.evenings.size }
 // Lets the collectors chat, starts the next day and returns who met.
 pub fn Game.pass_evening(edit self) -> List<Meeting> {
   require not @is_last_day()
+  claim result == @deal.evenings[old @day] and @day == old @day + 1
+
+  // The record gains two chats for each meeting, one each way, and nothing else.
+  claim records_evening(old @conversations, @conversations, old @day, result)
 
   meetings = @deal.evenings[@day]
-  for meeting in meetings {
+  for index, meeting in meetings {
+    invariant records_evening(old @conversations, @conversations, @day, meetings[..index])
+
     // The guest arrives with a topic, whatever the host says first.
     guest_topic = @topics[Int(meeting.guest)]
     @tell(meeting.host, meeting.guest, @topics[Int(meeting.host)])
@@ -202,7 +228,31 @@ pub fn Game.pass_evening(edit self) -> List<Meeting> {
   meetings
 }
 
+spec fn records_evening(
+  before: [Conversation],
+  after: [Conversation],
+  day: Size,
+  meetings: [Meeting],
+) -> Bool {
+  after.size == before.size + 2 * meetings.size
+    and after[..before.size] == before
+    and every index, meeting in meetings {
+      first = after[before.size + 2 * index]
+      second = after[before.size + 2 * index + 1]
+      (first.day, first.speaker, first.listener) == (day, meeting.host, meeting.guest)
+        and (second.day, second.speaker, second.listener) == (day, meeting.guest, meeting.host)
+    }
+}
+
 fn Game.tell(edit self, speaker: Collector, listener: Collector, topic: Feature) {
+  proved require have_met(@deal, @day, speaker, listener)
+
+  // The record has just what the speaker believed at that moment.
+  claim @day == old @day
+  claim @conversations
+    == old @conversations
+      + [Conversation { day: @day, speaker, listener, told: (old self).memory(speaker, topic) }]
+
   told = @memory(speaker, topic)
   before = @memory(listener, topic)
   heard = Memory { ..told, source: :conversation(@conversations.size) }
@@ -234,7 +284,8 @@ pub fn Game.trail(self, collector: Collector, feature: Feature) -> Trail {
       and @exchanges[index].question == :leading(detail)
   }
 
-  // Conversations that really happened carried that detail all the way to this collector.
+  // Conversations between people who really met carried that detail all the way to this collector.
+  claim every step in result.route { have_met(@deal, step.day, step.speaker, step.listener) }
   claim every step in result.route { @conversations.has(step) and step.told.detail == detail }
   claim is_unbroken(result.first_owner, result.route, collector)
 
