@@ -57,11 +57,11 @@ pub type Game {
   claim every collector: Collector, feature: Feature {
     memory = @minds[Int(collector)][Int(feature)]
     memory.detail.feature == feature
-      and is_backed(collector, memory, @deal, @exchanges, @conversations)
+      and is_backed(collector, memory, @day, @deal, @exchanges, @conversations)
   }
-  claim every index, conversation in @conversations {
-    is_backed(conversation.speaker, conversation.told, @deal, @exchanges, @conversations)
-      and if conversation.told.source is :conversation(earlier) { earlier < index }
+  claim every index, chat in @conversations {
+    is_backed(chat.speaker, chat.told, chat.day, @deal, @exchanges, @conversations)
+      and if chat.told.source is :conversation(earlier) { earlier < index }
   }
 
 spec fn have_met(deal: Deal, day: Size, one: Collector, other: Collector) -> Bool {
@@ -70,10 +70,11 @@ spec fn have_met(deal: Deal, day: Size, one: Collector, other: Collector) -> Boo
       or deal.evenings[day].has(Meeting { host: other, guest: one }))
 }
 
-// Whether the source that a memory names really gave that detail to that collector.
+// Whether the source that a memory names had really given that detail to that collector by `day`.
 spec fn is_backed(
   owner: Collector,
   memory: Memory,
+  day: Size,
   deal: Deal,
   exchanges: [Exchange],
   conversations: [Conversation],
@@ -84,9 +85,11 @@ spec fn is_backed(
     :glimpse => was_recalled and deal.sticker.shows(detail)
     :mistake => was_recalled and not deal.sticker.shows(detail)
     :question(index) => index < exchanges.size
+      and exchanges[index].day <= day
       and exchanges[index].collector == owner
       and exchanges[index].question == :leading(detail)
     :conversation(index) => index < conversations.size
+      and conversations[index].day <= day
       and conversations[index].listener == owner
       and conversations[index].told.detail == detail
   }
@@ -289,14 +292,40 @@ pub fn Game.trail(self, collector: Collector, feature: Feature) -> Trail {
   claim every step in result.route { @conversations.has(step) and step.told.detail == detail }
   claim is_unbroken(result.first_owner, result.route, collector)
 
+  // It runs forward in time: the question first, and then each chat in turn. A day's questions
+  // all come before its evening.
+  claim if result.origin is :question(index) {
+    every step in result.route { @exchanges[index].day <= step.day }
+  }
+
+  claim every index in 1..result.route.size {
+    is_earlier(result.route[index - 1], result.route[index], @conversations)
+  }
+
   var owner = collector, memory = @memory(collector, feature), route = List<Conversation>()
   loop {
     invariant memory.detail == detail
-    invariant is_backed(owner, memory, @deal, @exchanges, @conversations)
+    invariant is_backed(
+      owner,
+      memory,
+      route.first()?.day else @day,
+      @deal,
+      @exchanges,
+      @conversations,
+    )
     invariant every step in route { @conversations.has(step) and step.told.detail == detail }
 
     // The route grows backward from the collector, and always starts at the current owner.
     invariant is_unbroken(owner, route, collector)
+    invariant every step in route { route[0].day <= step.day }
+    invariant every index in 1..route.size {
+      is_earlier(route[index - 1], route[index], @conversations)
+    }
+
+    invariant if memory.source is :conversation(index) and not route.is_empty() {
+      is_earlier(@conversations[index], route[0], @conversations)
+    }
+
     decreases if memory.source is :conversation(index) { index + 1 } else { 0 }
 
     origin: Origin = match memory.source {
@@ -322,6 +351,11 @@ spec fn is_unbroken(first: Collector, route: [Conversation], last: Collector) ->
   route[0].speaker == first
     and route[route.size - 1].listener == last
     and every index in 1..route.size { route[index - 1].listener == route[index].speaker }
+}
+
+// Whether one chat came before another, both by their dates and by their places in the record.
+spec fn is_earlier(one: Conversation, other: Conversation, record: [Conversation]) -> Bool {
+  one.day <= other.day and any index, chat in record { chat == other and record[..index].has(one) }
 }
 
 fn Memory.open_answer(self) -> Answer {
