@@ -53,6 +53,12 @@ pub type Game {
     have_met(@deal, conversation.day, conversation.speaker, conversation.listener)
   }
 
+  // A memory that isn't strong is still the one from childhood.
+  claim every collector: Collector, feature: Feature {
+    memory = @minds[Int(collector)][Int(feature)]
+    memory.strength == :strong or memory.detail == @deal.recollection(collector, feature).detail
+  }
+
   // Every memory is backed by the record, and so was every memory that was ever passed on.
   claim every collector: Collector, feature: Feature {
     memory = @minds[Int(collector)][Int(feature)]
@@ -84,7 +90,9 @@ spec fn is_backed(
   match memory.source {
     :glimpse => was_recalled and deal.sticker.shows(detail)
     :mistake => was_recalled and not deal.sticker.shows(detail)
-    :question(index) => index < exchanges.size
+    :question(index) => not was_recalled
+      and index < exchanges.size
+      and exchanges[index].answer is :agreed(_, _)
       and exchanges[index].day <= day
       and exchanges[index].collector == owner
       and exchanges[index].question == :leading(detail)
@@ -285,6 +293,11 @@ pub fn Game.trail(self, collector: Collector, feature: Feature) -> Trail {
     :question(index) => index < @exchanges.size
       and @exchanges[index].collector == result.first_owner
       and @exchanges[index].question == :leading(detail)
+  }
+
+  // The player isn't blamed for a suggestion that was turned down, or that was already believed.
+  claim if result.origin is :question(index) {
+    recalled != detail and @exchanges[index].answer is :agreed(_, _)
   }
 
   // Conversations between people who really met carried that detail all the way to this collector.
