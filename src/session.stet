@@ -18,7 +18,11 @@ pub type Session { game: Game, phase: Phase = :interviewing }
   // Whatever the player types, the sticker in the envelope is the one that was dealt.
   claim every method { identical(@game.deal, old @game.deal) }
 
-pub fn Session.new(take deal: Deal) -> Session { Session { game: Game.new(deal) } }
+pub fn Session.new(take deal: Deal) -> Session {
+  claim identical(result.game, Game.new(old deal))
+
+  Session { game: Game.new(deal) }
+}
 
 pub fn Session.is_over(self) -> Bool { @phase is :over }
 
@@ -30,10 +34,25 @@ pub fn Session.opening(self, case_number: Int) -> Page {
 }
 
 pub fn Session.respond(edit self, line: Str) -> Page {
+  // A question is put just as it was read, if there's time. No other line touches the game.
+  claim if commands.parse(line) returns :ask(collector, question)
+      and (old self).questions_left_today() != 0 {
+    has_one_more(old @game, @game, collector, question)
+  } else {
+    identical(@game, old @game)
+  }
+
   var page = Page()
   @obey(edit page, commands.parse(line)) catch confusion { page.paragraph(explanation(confusion)) }
   @prompt(edit page)
   page
+}
+
+// Whether the record has gained just that question, dated the day on which it was asked.
+spec fn has_one_more(before: Game, after: Game, collector: Collector, question: Question) -> Bool {
+  latest = after.exchanges.last() else return false
+  after.exchanges == before.exchanges + [latest]
+    and (latest.day, latest.collector, latest.question) == (before.day, collector, question)
 }
 
 fn Session.obey(edit self, edit page: Page, command: Command) {
