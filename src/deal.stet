@@ -37,6 +37,9 @@ pub fn Deal.new(seed: Int) -> Deal {
     any witness in result.witnesses { is_sure_of_truth(witness, result.sticker, feature) }
   }
 
+  // There are four days, with an evening between each and the next.
+  claim result.evenings.size == 3
+
   var rng = random.new(seed)
   sticker = Sticker.random(edit rng)
   flourishes: [Flourish; 6] = by_feature(_ => rng.below(6))

@@ -48,6 +48,10 @@ pub type Game {
     @conversations == old @conversations and @day == old @day
   }
 
+  // No question is dated in the future, and the days end with the deal's evenings.
+  claim every exchange in @exchanges { exchange.day <= @day }
+  claim @day <= @deal.evenings.size
+
   // Every chat was between two people whom the deal brought together that evening.
   claim every conversation in @conversations {
     have_met(@deal, conversation.day, conversation.speaker, conversation.listener)
@@ -214,6 +218,8 @@ pub fn Game.ask(edit self, collector: Collector, question: Question) -> Answer {
   @exchanges.push(Exchange { day: @day, collector, question, answer })
   answer
 }
+
+pub fn Game.asked_today(self) -> Int { @exchanges.count(exchange => exchange.day == @day) }
 
 pub fn Game.is_last_day(self) -> Bool { @day >= @deal.evenings.size }
 

@@ -18,6 +18,9 @@ pub type Session { game: Game, phase: Phase = :interviewing }
   // Whatever the player types, the sticker in the envelope is the one that was dealt.
   claim every method { identical(@game.deal, old @game.deal) }
 
+  // Each past day had exactly four questions, and today has had no more.
+  claim @game.asked_today() <= 4 and @game.exchanges.size == 4 * @game.day + @game.asked_today()
+
 pub fn Session.new(take deal: Deal) -> Session {
   claim identical(result.game, Game.new(old deal))
 
@@ -40,6 +43,13 @@ pub fn Session.respond(edit self, line: Str) -> Page {
     has_one_more(old @game, @game, collector, question)
   } else {
     identical(@game, old @game)
+  }
+
+  // An open question changes no memory, though the day's last brings on the evening's chats.
+  claim if commands.parse(line) returns :ask(_, :open(_)) and (old @game).asked_today() != 3 {
+    every collector: Collector, feature: Feature {
+      @game.memory(collector, feature) == (old @game).memory(collector, feature)
+    }
   }
 
   var page = Page()
@@ -85,9 +95,7 @@ fn explanation(confusion: Confusion) -> Text {
   }
 }
 
-fn Session.questions_left_today(self) -> Int {
-  questions_per_day - @game.exchanges.count(exchange => exchange.day == @game.day)
-}
+fn Session.questions_left_today(self) -> Int { questions_per_day - @game.asked_today() }
 
 fn Session.prompt(self, edit page: Page) {
   match @phase {
@@ -123,6 +131,8 @@ fn Session.add_to_draft(edit self, edit page: Page, details: [Detail]) {
 }
 
 fn Session.interview(edit self, edit page: Page, collector: Collector, question: Question) {
+  proved require @questions_left_today() > 0
+
   @phase = :interviewing
   answer = @game.ask(collector, question)
   page.gap()
@@ -132,6 +142,8 @@ fn Session.interview(edit self, edit page: Page, collector: Collector, question:
 }
 
 fn Session.end_day(edit self, edit page: Page) {
+  proved require @questions_left_today() == 0
+
   page.heading("{day_name(@game.day)} evening")
   if @game.is_last_day() {
     page.line("The magazine is going to press. It's time to write your description.")
