@@ -1,4 +1,5 @@
-import ./deal { Deal }
+import ./collectors { Strength }
+import ./deal { Deal, Meeting }
 import ./fixtures { fox_deal, fox_sticker }
 import ./game { Question }
 
@@ -47,6 +48,73 @@ test "a mistake isn't the player's fault, even if the player repeated it" {
   expect text.contains("- Mabel was wrong from the start, with a crown from her grandmother's")
   expect text.contains("- Dev caught the crown from Mabel on Monday evening. It began as Mabel's")
   expect text.contains("You put nothing into anybody's head.")
+}
+
+// Mabel meets Dev on Monday, Dev meets Len on Tuesday, and Len meets Otto on Wednesday.
+fn relay_game(memories: [(Collector, Detail, Strength)] = []) -> Game {
+  var deal = fox_deal(memories)
+  deal.evenings[2] = [Meeting { host: :otto, guest: :len }]
+  Game.new(deal)
+}
+
+test "the ending gives the day of the question, and of each chat" {
+  var game = relay_game()
+  _ = game.ask(:iris, :leading(:owl))
+  _ = game.pass_evening()
+  _ = game.ask(:dev, :leading(:rocket))
+  _ = game.pass_evening()
+  _ = game.pass_evening()
+  _ = game.ask(:mabel, :leading(:rocket))
+
+  expect ending(game, fox_sticker()).contains(
+    [
+      "It was patched up with tape.",
+      "! You put the rocket in Mabel's head on Thursday. Until then, Mabel had it right.",
+      "! You put the rocket in Dev's head on Tuesday. Until then, Dev had it right.",
+      "! Len caught the rocket from Dev on Tuesday evening.",
+      "It began with your question to Dev on Tuesday. Until then, Len had it right.",
+      "! Otto caught the rocket from Len on Wednesday evening.",
+      "It began with your question to Dev on Tuesday. Until then, Otto had it right. BACKDROP",
+    ].join(" ")
+  )
+}
+
+test "a mistake that was passed along is still its first owner's" {
+  var game = relay_game([(:mabel, :crown, :strong)])
+  while not game.is_last_day() { _ = game.pass_evening() }
+
+  text = ending(game, fox_sticker())
+  expect text.contains("Len caught the crown from Dev on Tuesday evening. It began as Mabel's")
+  expect text.contains("Otto caught the crown from Len on Wednesday evening. It began as Mabel's")
+}
+
+test "the last word depends on the score, and on what was planted" {
+  (suggested, description, ends_with) = each(
+    (Detail.fez, "fox fez banjo canoe moon rope", "and it's all their own."),
+    (Detail.crown, "fox fez banjo canoe moon rope", "a memory that you made."),
+    (Detail.fez, "cat fez banjo canoe moon rope", "would all talk to you again."),
+    (Detail.crown, "cat fez banjo canoe moon stars", "in the collectors' heads."),
+    (Detail.fez, "cat fez banjo canoe rain stars", "though nobody ever had it."),
+    (Detail.crown, "fox crown banjo canoe moon rope", "They remember yours so well."),
+  )
+
+  var game = Game.new(fox_deal())
+  _ = game.ask(:len, :leading(suggested))
+  filed = Sticker.of(description.words().filter_map(word => Detail.from_name(word)))
+    else panic("it has all six")
+  expect ending(game, filed).ends_with(ends_with)
+}
+
+test "the real sticker is drawn on the right, and the description on the left" {
+  var page = Page()
+  filed = Sticker.of([:owl, :crown, :carrot, :rocket, :snow, :stars]) else panic("it has all six")
+  open(edit page, Game.new(fox_deal()), filed)
+
+  top = page.lines.find_where(line => line.starts_with("What you filed")) else panic("no caption")
+  rows = page.lines[top + 1..][..16]
+  expect page.lines[top].ends_with("The real number 114")
+  expect rows.map(row => "{row.first_bytes(picture.width)}") == picture.draw(filed)
+  expect rows.map(row => "{row.last_bytes(picture.width)}") == picture.draw(fox_sticker())
 }
 
 test "a lucky guess is still planted" {
