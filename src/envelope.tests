@@ -1,14 +1,13 @@
 import ./collectors { Strength }
 import ./deal { Deal, Meeting }
-import ./fixtures { fox_deal, fox_sticker }
+import ./fixtures { fox_deal, fox_sticker, unwrapped }
 import ./game { Question }
 
-// The ending as one line, so that the tests don't depend on where it wraps.
 fn ending(game: Game, filed: Sticker) -> Text {
   var page = Page()
   open(edit page, game, filed)
   expect page.lines.all(line => line.size <= 78)
-  page.lines.join(" ").words().list().join(" ")
+  unwrapped(page)
 }
 
 test "a perfect description with clean hands" {

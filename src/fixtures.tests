@@ -1,6 +1,9 @@
+import random
 import ./collectors { Collector, Strength }
 import ./deal { Deal, Meeting, Recollection, Witness }
-import ./sticker { Detail, Sticker, by_feature }
+import ./game { Question }
+import ./page { Page }
+import ./sticker { Detail, Feature, Sticker, by_feature }
 
 pub fn fox_sticker() -> Sticker {
   Sticker.of([:fox, :fez, :banjo, :canoe, :moon, :rope]) else panic("it has all six")
@@ -31,3 +34,30 @@ pub fn fox_deal(memories: [(Collector, Detail, Strength)] = []) -> Deal {
     rumor: :crown,
   }
 }
+
+// Most games use all sixteen questions. Half of the questions are about one feature, so that
+// planted details often meet.
+pub fn drawn_questions(edit rng: random.Rng) -> List<(Collector, Question)> {
+  favorite = Feature.all[rng.below(6)]
+  count = if rng.chance(0.7) { 16 } else { rng.below(16) }
+  var questions = List<(Collector, Question)>()
+  for _ in 0..count {
+    collector = Collector.all[rng.below(5)]
+    feature = if rng.chance(0.5) { favorite } else { Feature.all[rng.below(6)] }
+    detail = feature.random_detail(edit rng)
+    questions.push((collector, if rng.chance(0.5) { :open(feature) } else { :leading(detail) }))
+  }
+
+  questions
+}
+
+// The line that a player would type to ask it.
+pub fn typed(collector: Collector, question: Question) -> Text {
+  match question {
+    :open(feature) => "{collector.name} {feature.name}"
+    :leading(detail) => "{collector.name} {detail.name}"
+  }
+}
+
+// A page as one line, so that a test doesn't depend on where it wraps.
+pub fn unwrapped(page: Page) -> Text { page.lines.join(" ").words().list().join(" ") }

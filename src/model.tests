@@ -1,0 +1,255 @@
+// Plays drawn games against a plain model of NOTES.md's rules. The game works out a memory's story
+// afterward, from its record. The model keeps no record: each belief carries its story along.
+// It must stay apart from game.stet and envelope.stet, or one slip would change both.
+import random
+import ./collectors { Collector, Strength }
+import ./deal { Deal, Flourish }
+import ./fixtures { drawn_questions, typed, unwrapped }
+import ./game { Answer, Question }
+import ./session { Session }
+import ./sticker { Detail, Feature }
+import ./voices { flourish_text }
+
+const weekdays: [Str; 4] = ["Monday", "Tuesday", "Wednesday", "Thursday"]
+
+type Beginning = seen | mistaken(Collector) | suggested(Collector, Size)
+
+data Belief {
+  detail: Detail,
+  flourish: Flourish,
+  strength: Strength,
+  beginning: Beginning,
+  tellers: List<(Collector, Size)> = [],  // who passed it on, and on which day
+}
+
+type Model {
+  deal: Deal,
+  beliefs: Map<(Collector, Feature), Belief> = Map(),
+  topics: Map<Collector, Feature> = Map(),
+  day: Size = 0,
+}
+
+fn Model.new(deal: Deal) -> Model {
+  var model = Model { deal }
+  for collector in Collector.all {
+    witness = deal.witnesses[Int(collector)]
+    model.topics[collector] = witness.best_seen
+    for recalled in witness.recollections {
+      feature = recalled.detail.feature
+      is_true = recalled.detail == deal.sticker.detail(feature)
+      model.beliefs[(collector, feature)] = Belief {
+        detail: recalled.detail,
+        flourish: if is_true {
+          deal.flourishes[Int(feature)]
+        } else {
+          deal.imagined_flourish(collector, feature)
+        },
+        strength: recalled.strength,
+        beginning: if is_true { :seen } else { :mistaken(collector) },
+      }
+    }
+  }
+
+  model
+}
+
+fn Model.belief(self, collector: Collector, feature: Feature) -> Belief {
+  @beliefs.get((collector, feature)) else panic("everybody has all six")
+}
+
+fn Model.topic(self, collector: Collector) -> Feature {
+  @topics.get(collector) else panic("everybody has a topic")
+}
+
+// Returns whether the listener was won over.
+fn Model.hear(edit self, listener: Collector, heard: Belief) -> Bool {
+  held = @belief(listener, heard.detail.feature)
+  is_weak = match listener {
+    :mabel | :len => held.strength != :strong
+    :dev | :otto => held.strength is :faint | :hazy
+    :iris => held.strength == :faint
+  }
+
+  is_won_over = is_weak and held.detail != heard.detail
+  kept = if is_won_over { heard } else { held }
+  @beliefs[(listener, heard.detail.feature)] = Belief { ..kept, strength: :strong }
+  is_won_over
+}
+
+fn Model.answer(edit self, collector: Collector, question: Question) -> Answer {
+  match question {
+    :open(feature) => {
+      held = @belief(collector, feature)
+      match held.strength {
+        :strong => :named(held.detail)
+        :fair => :gist(held.detail.gist)
+        :hazy | :faint => :blank
+      }
+    }
+    :leading(detail) => {
+      flourish = @deal.imagined_flourish(collector, detail.feature)
+      beginning = Beginning.suggested(collector, @day)
+      _ = @hear(collector, Belief { detail, flourish, strength: :strong, beginning })
+      @topics[collector] = detail.feature
+
+      held = @belief(collector, detail.feature)
+      if held.detail == detail { return :agreed(detail, held.flourish) }
+      :corrected(held.detail, held.flourish)
+    }
+  }
+}
+
+fn Model.chat(edit self, speaker: Collector, listener: Collector, topic: Feature) {
+  var told = @belief(speaker, topic)
+  told.tellers.push((speaker, @day))
+  if @hear(listener, told) { @topics[listener] = topic }
+}
+
+// Returns the evening's news.
+fn Model.evening(edit self) -> Text {
+  var news = List<Text>()
+  for meeting in copy @deal.evenings[@day] {
+    (host, guest) = (meeting.host.first_name, meeting.guest.first_name)
+    (first, second) = (@topic(meeting.host), @topic(meeting.guest))
+    @chat(meeting.host, meeting.guest, first)
+    @chat(meeting.guest, meeting.host, second)
+    news.push("{host} has {guest} over.")
+    news.push(
+      if first == second {
+        "They both talk about the {first.name}."
+      } else {
+        "{host} talks about the {first.name}, and {guest} the {second.name}."
+      }
+    )
+  }
+
+  @day += 1
+  news.join(" ")
+}
+
+const mistake_sources: [Str; 5] = [
+  "her grandmother's cookie tin",
+  "a poster at his dentist's",
+  "the cover of her Latin primer",
+  "a fairground ride",
+  "his nursery wallpaper",
+]
+
+fn Model.story(self, collector: Collector, feature: Feature) -> Text? {
+  held = @belief(collector, feature)
+  (name, thing) = (collector.first_name, held.detail.name)
+  caught = held.tellers.last().map(
+    ((
+      teller,
+      day,
+    )) => "{name} caught the {thing} from {teller.first_name} on {weekdays[day]} evening."
+  )
+
+  story = match held.beginning {
+    :seen => return none
+    :mistaken(first) => "- {try caught} It began as {first.first_name}'s mistake."
+    :suggested(first, day) => if caught is some(opening) {
+      "! {opening} It began with your question to {first.first_name} on {weekdays[day]}."
+    } else {
+      "! You put the {thing} in {name}'s head on {weekdays[day]}."
+    }
+  }
+
+  real = @deal.sticker.detail(feature)
+  if held.detail == real { return "{story} It happens to be true." }
+  if @deal.recollection(collector, feature).detail != real { return story }
+  "{story} Until then, {name} had it right."
+}
+
+// What the ending says of one feature.
+fn Model.account(self, filed: Detail) -> Text {
+  feature = filed.feature
+  real = @deal.sticker.detail(feature)
+  var parts: List<Text> = [
+    feature.name.upper_ascii(),
+    if filed == real { "Right," } else { "Wrong. You said {filed.phrase}, but" },
+    "it was {real.phrase}. {flourish_text(feature, @deal.flourishes[Int(feature)])}.",
+  ]
+
+  for collector in Collector.all {
+    recalled = @deal.recollection(collector, feature).detail
+    if recalled != real {
+      parts.push("- {collector.first_name} was wrong from the start,")
+      parts.push("with {recalled.phrase} from {mistake_sources[Int(collector)]}.")
+    }
+  }
+
+  in_turn = Collector.all.sorted_by(each => @belief(each, feature).tellers.size)
+  (parts + in_turn.filter_map(each => @story(each, feature))).join(" ")
+}
+
+fn listed(details: [Detail]) -> Text { details.map(detail => "the {detail.name}").join(", ") }
+
+// What the ending says of the player, up to its last word.
+fn Model.reckoning(self, filed: [Detail]) -> Text {
+  var planted = List<Detail>(), count = 0
+  for feature in Feature.all {
+    for collector in Collector.all {
+      held = @belief(collector, feature)
+      if held.beginning is :suggested(_, _) {
+        planted.push_unique(held.detail)
+        count += 1
+      }
+    }
+  }
+
+  if count == 0 { return "You put nothing into anybody's head." }
+  work = if count == 1 { "1 memory is" } else { "{count} memories are" }
+  owned_up = "What you put into their heads: {listed(planted)}. {work} now your work."
+  printed = planted.filter(detail => filed.has(detail) and not @deal.sticker.shows(detail))
+  if printed.is_empty() { return owned_up }
+  "{owned_up} You printed what you had planted yourself: {listed(printed)}."
+}
+
+// Plays one game on both, and returns the model as it stood at the end.
+fn play_both(seed: Int) -> Model {
+  var rng = random.new(seed)
+  deal = Deal.new(rng.below(1_000_000))
+  var session = Session.new(deal), model = Model.new(deal)
+  for index, (collector, question) in drawn_questions(edit rng) {
+    text = unwrapped(session.respond(typed(collector, question)))
+    reply = voices.reply(collector, model.answer(collector, question))
+    heard = "You: \"{voices.question_text(question)}\" {collector.first_name}: \"{reply}\""
+    today = weekdays[index / 4]
+    left = 3 - index % 4
+    if left > 0 {
+      expect text == "{heard} [{today}: {left.with_noun("question", "questions")} left today]"
+    } else if index < 15 {
+      expect text.starts_with("{heard} == {today} evening =")
+      expect text.ends_with(
+        "= {model.evening()} [{weekdays[index / 4 + 1]}: 4 questions left today]"
+      )
+    } else {
+      expect text.starts_with("{heard} == Thursday evening =")
+    }
+  }
+
+  // The player takes somebody's word for each feature.
+  filed = Feature.all.map(feature => model.belief(Collector.all[rng.below(5)], feature).detail)
+  ending = unwrapped(session.respond("file {filed.map(detail => detail.name).join(" ")}"))
+  (accounts, some(verdict)) = ending.cut_text(" == You got ") else panic("it has a score")
+  expect accounts[accounts.find_bytes("ANIMAL") else 0..]
+    == filed.map(detail => model.account(detail)).join(" ")
+  expect verdict.starts_with("{filed.count(detail => deal.sticker.shows(detail))} of 6 right =")
+  expect verdict.contains("= {model.reckoning(filed)} ")
+  expect verdict.contains("You printed") == model.reckoning(filed).contains("You printed")
+  model
+}
+
+test "every reply, every evening and the ending agree with the model" (seed: Int) {
+  _ = play_both(seed)
+}
+
+test "they also agree on late questions, and on details that pass through several heads" {
+  var beliefs = List<Belief>()
+  for seed in 0..400 { beliefs += play_both(seed).beliefs.values() }
+
+  expect beliefs.any(each => each.beginning is :suggested(_, 3))
+  expect beliefs.any(each => each.beginning is :suggested(_, 1) and each.tellers.size == 2)
+  expect beliefs.any(each => each.beginning is :mistaken(_) and each.tellers.size >= 2)
+}
