@@ -1,5 +1,7 @@
 // These tests run the real main on a simulated machine.
-import server/scenarios { becomes_true, run_command, start_command }
+import random
+import server/scenarios { CommandResult, becomes_true, run_command, start_command }
+import ./fixtures { drawn_questions, typed }
 
 fn with_game(scene: fn()) { scenarios.run(main, autostart: false, scene) }
 
@@ -11,6 +13,23 @@ test "each line is answered before the next is typed" with scenarios {
     expect becomes_true(1s, () => process.stdout().ends_with("[Monday: 3 questions left today]\n"))
     process.type_text("quit\n")
     expect process.wait_for_exit(1s) == 0
+  })
+}
+
+// The other tests of drawn games stop at the session, so this one carries them to the terminal.
+test "a drawn game prints one session's pages, and nothing else" (seed: u16) with scenarios {
+  var rng = random.new(seed)
+  questions = drawn_questions(edit rng).map(((collector, question)) => typed(collector, question))
+  last_line = if rng.chance(0.5) { "quit" } else { "file fox fez banjo canoe moon rope" }
+  lines = questions + ["notes", last_line]
+
+  var session = Session.new(Deal.new(seed)), printed = session.opening(seed).lines
+  for line in lines { printed += session.respond(line).lines }
+
+  with_game(() => {
+    // A line that comes after the end isn't played.
+    result = run_command("--case {seed}", input: "{lines.join("\n")}\nlen crown\n")
+    expect result == CommandResult { stdout: "{printed.join("\n")}\n" }
   })
 }
 
