@@ -1,11 +1,11 @@
 // The screens that explain the job.
 import ./collectors { Collector }
-import ./deal { Deal }
+import ./deal { Leads }
 import ./page { Page }
 import ./sticker { Feature }
 import ./voices
 
-pub fn opening(edit page: Page, deal: Deal, case_number: Int) {
+pub fn opening(edit page: Page, leads: Leads, case_number: Int) {
   page.heading("THE STICKER NOBODY HAD: case {case_number}")
   page.paragraph("""
     In 1974, every child collected Animals on the Move, and every album has the same gap: number
@@ -14,9 +14,9 @@ pub fn opening(edit page: Page, deal: Deal, case_number: Int) {
     """)
   page.paragraph("""
     "You have until Thursday night," says your editor. "And a reader swears that there was
-    {deal.rumor.phrase} on it. That would make a lovely cover, if anybody should mention it."
+    {leads.rumor.phrase} on it. That would make a lovely cover, if anybody should mention it."
     """)
-  people(edit page, deal)
+  people(edit page, leads)
   options(edit page)
   page.gap()
   question_help(edit page)
@@ -24,10 +24,10 @@ pub fn opening(edit page: Page, deal: Deal, case_number: Int) {
   page.item("  help          ", "the other commands, and some advice")
 }
 
-pub fn people(edit page: Page, deal: Deal) {
+pub fn people(edit page: Page, leads: Leads) {
   page.paragraph("The collectors:")
   for collector in Collector.all {
-    page.item("  * ", voices.introduction(collector, deal.witnesses[Int(collector)].best_seen))
+    page.item("  * ", voices.introduction(collector, leads.best_seen[Int(collector)]))
   }
 }
 

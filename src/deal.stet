@@ -26,6 +26,12 @@ pub data Deal {
   rumor: Detail,  // what the editor hopes to hear
 }
 
+// All that the player is told of a deal at the start.
+pub data Leads {
+  rumor: Detail,
+  best_seen: [Feature; 5],  // by collector
+}
+
 // The percentages of memories that start out wrong, and of rumors that are true.
 const strong_mistake_percent = 75
 const dim_mistake_percent = 15
@@ -51,6 +57,10 @@ pub fn Deal.new(seed: Int) -> Deal {
   rumored = Feature.all[rng.below(6)]
   rumor = distort(sticker.detail(rumored), 100 - true_rumor_percent, edit rng)
   Deal { sticker, flourishes, witnesses, evenings, rumor }
+}
+
+pub fn Deal.leads(self) -> Leads {
+  Leads { rumor: @rumor, best_seen: by_collector(each => @witnesses[Int(each)].best_seen) }
 }
 
 pub fn Deal.recollection(self, collector: Collector, feature: Feature) -> Recollection {

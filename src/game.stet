@@ -23,6 +23,12 @@ pub data Exchange { day: Size, collector: Collector, question: Question, answer:
 // One collector told another a memory, on the evening of `day`. It may not have been believed.
 pub data Conversation { day: Size, speaker: Collector, listener: Collector, told: Memory }
 
+// What the player hears of a conversation: its topic, but not what was said.
+pub data Chat { day: Size, speaker: Collector, listener: Collector, topic: Feature }
+
+// All that the player has learned from the interviews and the evenings.
+pub data Notes { day: Size, exchanges: List<Exchange>, chats: List<Chat> }
+
 pub type Game {
   pub readonly deal: Deal,
   minds: [[Memory; 6]; 5],  // by collector, and then by feature
@@ -217,6 +223,17 @@ pub fn Game.ask(edit self, collector: Collector, question: Question) -> Answer {
 
   @exchanges.push(Exchange { day: @day, collector, question, answer })
   answer
+}
+
+pub fn Game.notes(self) -> Notes {
+  chats = @conversations.map(each => Chat {
+    day: each.day,
+    speaker: each.speaker,
+    listener: each.listener,
+    topic: each.told.detail.feature,
+  })
+
+  Notes { day: @day, exchanges: @exchanges, chats }
 }
 
 pub fn Game.asked_today(self) -> Int { @exchanges.count(exchange => exchange.day == @day) }

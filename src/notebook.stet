@@ -1,32 +1,32 @@
 // The player's notes. They hold only what the player was told.
 import ./calendar { day_name }
-import ./game { Exchange, Game }
+import ./game { Exchange, Notes }
 import ./page { Page }
 import ./sticker { Feature }
 import ./voices { flourish_text }
 
-pub fn all_notes(edit page: Page, game: Game) {
-  for feature in Feature.all { feature_notes(edit page, game, feature) }
+pub fn all_notes(edit page: Page, notes: Notes) {
+  for feature in Feature.all { feature_notes(edit page, notes, feature) }
 }
 
-pub fn feature_notes(edit page: Page, game: Game, feature: Feature) {
+pub fn feature_notes(edit page: Page, notes: Notes, feature: Feature) {
   page.paragraph(feature.name.upper_ascii())
-  if not game.exchanges.any(exchange => exchange.question.feature() == feature) {
+  if not notes.exchanges.any(exchange => exchange.question.feature() == feature) {
     page.line("  You haven't asked.")
   }
 
-  for day in 0..=game.day {
+  for day in 0..=notes.day {
     date = day_name(day)[..3]
-    for exchange in game.exchanges {
+    for exchange in notes.exchanges {
       if exchange.day == day and exchange.question.feature() == feature {
         page.item("  {date}  {exchange.collector.first_name.pad_end(7)}", summary(exchange))
       }
     }
 
-    for conversation in game.conversations {
-      if conversation.day == day and conversation.told.detail.feature == feature {
-        speaker = conversation.speaker.first_name
-        page.line("  {date}  ({speaker} talked to {conversation.listener.first_name} about it.)")
+    for chat in notes.chats {
+      if chat.day == day and chat.topic == feature {
+        speaker = chat.speaker.first_name
+        page.line("  {date}  ({speaker} talked to {chat.listener.first_name} about it.)")
       }
     }
   }

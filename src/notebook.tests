@@ -1,4 +1,5 @@
 import ./fixtures { fox_deal }
+import ./game { Game }
 
 test "notes list a feature's answers and chats in order" {
   var game = Game.new(fox_deal([(:iris, :fez, :fair)])), page = Page()
@@ -8,9 +9,9 @@ test "notes list a feature's answers and chats in order" {
   _ = game.ask(:dev, :open(:ride))
   _ = game.pass_evening()
   _ = game.ask(:dev, :open(:hat))
-  feature_notes(edit page, game, :hat)
-  feature_notes(edit page, game, :ride)
-  feature_notes(edit page, game, :border)
+  feature_notes(edit page, game.notes(), :hat)
+  feature_notes(edit page, game.notes(), :ride)
+  feature_notes(edit page, game.notes(), :border)
   expect page.lines.join("\n").trim() == """
     HAT
       Mon  Iris   open: something with a tassel

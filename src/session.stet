@@ -5,7 +5,7 @@ import ./collectors { Collector }
 import ./commands { Command, Confusion }
 import ./deal { Deal, Meeting }
 import ./envelope
-import ./game { Game, Question }
+import ./game { Chat, Game, Question }
 import ./notebook
 import ./page { Page }
 import ./sticker { Detail, Feature, Sticker }
@@ -31,7 +31,7 @@ pub fn Session.is_over(self) -> Bool { @phase is :over }
 
 pub fn Session.opening(self, case_number: Int) -> Page {
   var page = Page()
-  briefing.opening(edit page, @game.deal, case_number)
+  briefing.opening(edit page, @game.deal.leads(), case_number)
   @prompt(edit page)
   page
 }
@@ -72,8 +72,8 @@ fn Session.obey(edit self, edit page: Page, command: Command) {
     :file(details) => @add_to_draft(edit page, details)
     :details(details) if @phase is :filing(_) => @add_to_draft(edit page, details)
     :details(_) => page.paragraph(explanation(:no_collector))
-    :notes => notebook.all_notes(edit page, @game)
-    :people => briefing.people(edit page, @game.deal)
+    :notes => notebook.all_notes(edit page, @game.notes())
+    :people => briefing.people(edit page, @game.deal.leads())
     :options => briefing.options(edit page)
     :quit => {
       page.paragraph("You give up the story, and the envelope stays sealed.")
@@ -106,7 +106,7 @@ fn Session.prompt(self, edit page: Page) {
     :filing(draft) => {
       feature = Feature.all.first_where(each => not draft.any(detail => detail.feature == each))
         else panic("a complete draft is filed at once")
-      notebook.feature_notes(edit page, @game, feature)
+      notebook.feature_notes(edit page, @game.notes(), feature)
       page.paragraph("[Which {feature.name}? {briefing.choices(feature)}]")
     }
     :over => {}
@@ -151,15 +151,20 @@ fn Session.end_day(edit self, edit page: Page) {
     return
   }
 
-  for meeting in @game.pass_evening() { page.item("", @gossip(meeting)) }
+  meetings = @game.pass_evening()
+  report_evening(edit page, meetings, @game.notes().chats)
+}
+
+fn report_evening(edit page: Page, meetings: [Meeting], chats: [Chat]) {
+  for meeting in meetings { page.item("", gossip(meeting, chats)) }
 }
 
 // The player hears what each of them talked about, but not what they said.
-fn Session.gossip(self, meeting: Meeting) -> Text {
+fn gossip(meeting: Meeting, chats: [Chat]) -> Text {
   host = meeting.host.first_name
   guest = meeting.guest.first_name
-  host_topic = @last_topic(meeting.host).name
-  guest_topic = @last_topic(meeting.guest).name
+  host_topic = last_topic(meeting.host, chats).name
+  guest_topic = last_topic(meeting.guest, chats).name
   if host_topic == guest_topic {
     "{host} has {guest} over. They both talk about the {host_topic}."
   } else {
@@ -167,8 +172,8 @@ fn Session.gossip(self, meeting: Meeting) -> Text {
   }
 }
 
-fn Session.last_topic(self, speaker: Collector) -> Feature {
-  latest = @game.conversations.last_where(conversation => conversation.speaker == speaker)
-    else panic("both people speak at a meeting")
-  latest.told.detail.feature
+fn last_topic(speaker: Collector, chats: [Chat]) -> Feature {
+  latest =
+    chats.last_where(chat => chat.speaker == speaker) else panic("both people speak at a meeting")
+  latest.topic
 }
