@@ -20,7 +20,8 @@ fn play(deal: Deal, questions: Questions) -> Game {
   game
 }
 
-// All that the player is meant to learn, besides the rumor and what each collector saw best.
+// All that the player is meant to learn, besides the rumor and what each collector saw best. It
+// doesn't use `Game.notes`, so that a secret which gets into the notes is caught.
 fn told(game: Game) -> (List<Exchange>, List<(Collector, Collector, Feature)>) {
   chats = game.conversations.map(chat => (chat.speaker, chat.listener, chat.told.detail.feature))
   (game.exchanges, chats)

@@ -5,7 +5,7 @@ import ./collectors { Collector }
 import ./commands { Command, Confusion }
 import ./deal { Deal, Meeting }
 import ./envelope
-import ./game { Chat, Game, Question }
+import ./game { Chat, Game, Notes, Question }
 import ./notebook
 import ./page { Page }
 import ./sticker { Detail, Feature, Sticker }
@@ -32,7 +32,7 @@ pub fn Session.is_over(self) -> Bool { @phase is :over }
 pub fn Session.opening(self, case_number: Int) -> Page {
   var page = Page()
   briefing.opening(edit page, @game.deal.leads(), case_number)
-  @prompt(edit page)
+  prompt(edit page, @phase, @game.notes())
   page
 }
 
@@ -54,7 +54,7 @@ pub fn Session.respond(edit self, line: Str) -> Page {
 
   var page = Page()
   @obey(edit page, commands.parse(line)) catch confusion { page.paragraph(explanation(confusion)) }
-  @prompt(edit page)
+  prompt(edit page, @phase, @game.notes())
   page
 }
 
@@ -97,16 +97,17 @@ fn explanation(confusion: Confusion) -> Text {
 
 fn Session.questions_left_today(self) -> Int { questions_per_day - @game.asked_today() }
 
-fn Session.prompt(self, edit page: Page) {
-  match @phase {
+fn prompt(edit page: Page, phase: Phase, notes: Notes) {
+  match phase {
     :interviewing => {
-      left = @questions_left_today().with_noun("question", "questions")
-      page.paragraph("[{day_name(@game.day)}: {left} left today]")
+      asked = notes.exchanges.count(exchange => exchange.day == notes.day)
+      left = (questions_per_day - asked).with_noun("question", "questions")
+      page.paragraph("[{day_name(notes.day)}: {left} left today]")
     }
     :filing(draft) => {
       feature = Feature.all.first_where(each => not draft.any(detail => detail.feature == each))
         else panic("a complete draft is filed at once")
-      notebook.feature_notes(edit page, @game.notes(), feature)
+      notebook.feature_notes(edit page, notes, feature)
       page.paragraph("[Which {feature.name}? {briefing.choices(feature)}]")
     }
     :over => {}
@@ -176,4 +177,51 @@ fn last_topic(speaker: Collector, chats: [Chat]) -> Feature {
   latest =
     chats.last_where(chat => chat.speaker == speaker) else panic("both people speak at a meeting")
   latest.topic
+}
+
+// The opening screen is the same for any two cases that have the same leads.
+pub fn opening_keeps_secrets(one: Deal, other: Deal, case_number: Int) -> Bool {
+  claim result
+
+  one.leads() != other.leads()
+    or Session.new(one).opening(case_number).lines == Session.new(other).opening(case_number).lines
+}
+
+// If a command leaves the player knowing the same in two sessions, it prints the same in both,
+// unless it files the description. This stops short of `respond`, and trusts `Leads` and `Notes` to
+// hold no secret. secrets.tests covers both.
+pub fn commands_keep_secrets(
+  edit one: Session,
+  edit other: Session,
+  command: Command,
+) -> ProofOnly<Bool> {
+  claim result
+
+  spec were_alike = look_alike(one, other)
+  var page = Page(), other_page = Page()
+  one.obey(edit page, command)
+  other.obey(edit other_page, command)
+
+  spec is_filed = one.is_over() and command is :file(_) | :details(_)
+  spec is_kept = if were_alike and look_alike(one, other) and not is_filed {
+    page.lines == other_page.lines
+  }
+
+  prove if command is :nothing | :help | :notes | :people | :options | :quit { is_kept }
+  prove if command is :file(_) { is_kept }
+  prove if command is :details(_) { is_kept }
+  prove if command is :ask(_, _) and (old one).questions_left_today() == 0 { is_kept }
+  prove if command is :ask(_, _) and (old one).questions_left_today() > 1 { is_kept }
+  prove if command is :ask(_, _) { is_kept }
+  proof_only(is_kept)
+}
+
+// Whether the player has been told just the same in both sessions, and has the same draft.
+spec fn look_alike(one: Session, other: Session) -> Bool {
+  (a, b) = (one.game, other.game)
+  one.phase == other.phase
+    and a.deal.leads() == b.deal.leads()
+    and a.notes() == b.notes()
+    and a.is_last_day() == b.is_last_day()
+    and a.deal.evenings[..a.day] == b.deal.evenings[..b.day]
 }
