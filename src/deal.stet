@@ -64,6 +64,8 @@ pub fn Deal.leads(self) -> Leads {
 }
 
 pub fn Deal.recollection(self, collector: Collector, feature: Feature) -> Recollection {
+  claim result.detail.feature == feature
+
   @witnesses[Int(collector)].recollections[Int(feature)]
 }
 

@@ -50,6 +50,9 @@ table mistake_source(collector: Collector) -> Str {
 }
 
 fn original_mistake(game: Game, collector: Collector, feature: Feature) -> Text? {
+  claim (result is none)
+    == game.deal.sticker.shows(game.deal.recollection(collector, feature).detail)
+
   recalled = game.deal.recollection(collector, feature).detail
   if game.deal.sticker.shows(recalled) { return none }
   source = mistake_source(collector)
@@ -58,6 +61,13 @@ fn original_mistake(game: Game, collector: Collector, feature: Feature) -> Text?
 
 // Returns none for a memory that its owner always had, or that goes back to a real glimpse.
 fn acquired_memory(game: Game, collector: Collector, feature: Feature) -> Text? {
+  // No false memory goes unexplained: it has a story here, or it's their own original mistake.
+  spec believed = game.memory(collector, feature).detail
+  claim if result is none {
+    game.deal.sticker.shows(believed)
+      or believed == game.deal.recollection(collector, feature).detail
+  }
+
   detail = game.memory(collector, feature).detail
   trail = game.trail(collector, feature)
   name = collector.first_name

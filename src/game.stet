@@ -131,6 +131,8 @@ pub fn Game.new(take deal: Deal) -> Game {
 }
 
 fn childhood_memory(deal: Deal, collector: Collector, feature: Feature) -> Memory {
+  claim result.detail.feature == feature and is_backed(collector, result, 0, deal, [], [])
+
   recalled = deal.recollection(collector, feature)
   is_true = deal.sticker.shows(recalled.detail)
   Memory {

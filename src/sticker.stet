@@ -91,4 +91,8 @@ pub fn Sticker.random(edit rng: random.Rng) -> Sticker {
 
 pub fn Sticker.detail(self, feature: Feature) -> Detail { @details[Int(feature)] }
 
-pub fn Sticker.shows(self, detail: Detail) -> Bool { @detail(detail.feature) == detail }
+pub fn Sticker.shows(self, detail: Detail) -> Bool {
+  claim result == @details.has(detail)
+
+  @detail(detail.feature) == detail
+}
