@@ -1,3 +1,5 @@
+import random
+
 test "a question that names no detail is open" {
   expect parse("mabel hat") == :ask(:mabel, :open(:hat))
   expect parse("  Ask DEV about the background.") == :ask(:dev, :open(:backdrop))
@@ -21,6 +23,27 @@ test "every feature and every detail can be asked about, in the game's own words
 
 test "no filler word is a key word" {
   for word in filler_words.words() { expect find_keywords([word]) == Keywords {} }
+}
+
+// Reading an open question as a leading one would plant a detail that the player never named.
+test "a sentence is leading only if it names a detail, and goes to the person named" (seed: Int) {
+  var rng = random.new(seed)
+  collector = Collector.all[rng.below(5)]
+  detail = Detail.all[rng.below(36)]
+  feature_words: [Str; 20] = [
+    "animal", "creature", "hat", "head", "wearing", "wear", "prop", "holding", "hold", "carrying",
+    "ride", "riding", "vehicle", "backdrop", "background", "sky", "scenery", "border", "edge",
+    "frame",
+  ]
+
+  var words = rng.sample(filler_words.words().list(), rng.below(8))
+  words.push(collector.first_name)
+  var open = words + [feature_words[rng.below(20)]], leading = words + [detail.name]
+  rng.shuffle(edit open)
+  rng.shuffle(edit leading)
+
+  expect parse(open.join(" ")) is :ask(asked, :open(_)) and asked == collector
+  expect parse(leading.join(" ")) == :ask(collector, :leading(detail))
 }
 
 test "a doubtful question is refused" {

@@ -12,6 +12,7 @@ test "each collector remembers two features strongly, and one hardly at all" (se
   deal = Deal.new(seed)
   for witness in deal.witnesses {
     expect witness.recollections.count(each => each.strength == :strong) == 2
+    expect witness.recollections.count(each => each.strength == :fair) == 2
     expect witness.recollections.count(each => each.strength == :faint) == 1
     expect witness.recollections[Int(witness.best_seen)].strength == :strong
     for index, each in witness.recollections { expect Int(each.detail.feature) == index }

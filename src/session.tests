@@ -1,6 +1,20 @@
-import ./fixtures { fox_deal }
+import ./fixtures { fox_deal, unwrapped }
 
 fn Session.text_after(edit self, line: Str) -> Text { @respond(line).lines.join("\n").trim() }
+
+test "the opening gives the rumor, and what each collector saw best" (seed: Int) {
+  deal = Deal.new(seed)
+  text = unwrapped(Session.new(deal).opening(seed))
+  expect text.contains("swears that there was {deal.rumor.phrase} on it.")
+  for collector in Collector.all {
+    portrait = text.split_text("* ")
+        .first_where(each => each.starts_with("{collector.first_name} is "))
+      else panic("everybody is introduced")
+    expect portrait.contains(
+      "got a good look at the {deal.witnesses[Int(collector)].best_seen.name}."
+    )
+  }
+}
 
 test "a question is repeated as it was understood, and answered" {
   var session = Session.new(fox_deal())
@@ -26,6 +40,7 @@ test "only a question that's understood uses up time" {
     "fez",
     "mabel sombrero",
     "len fox fez",
+    "len otto hat",
   )
   expect session.text_after(line).ends_with("[Monday: 4 questions left today]")
   expect session.game == Game.new(fox_deal())
