@@ -183,8 +183,13 @@ fn last_topic(speaker: Collector, chats: [Chat]) -> Feature {
 pub fn opening_keeps_secrets(one: Deal, other: Deal, case_number: Int) -> Bool {
   claim result
 
-  one.leads() != other.leads()
-    or Session.new(one).opening(case_number).lines == Session.new(other).opening(case_number).lines
+  if one.leads() != other.leads() { return true }
+  (first, second) = (Session.new(one), Session.new(other))
+
+  // Nothing has been asked yet, so the leads are all that the screen has to go on.
+  prove first.game.notes() == second.game.notes()
+  prove first.game.deal.leads() == second.game.deal.leads()
+  first.opening(case_number).lines == second.opening(case_number).lines
 }
 
 // If a command leaves the player knowing the same in two sessions, it prints the same in both,
