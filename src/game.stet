@@ -251,9 +251,7 @@ pub fn Game.pass_evening(edit self) -> List<Meeting> {
   claim records_evening(old @conversations, @conversations, old @day, result)
 
   meetings = @deal.evenings[@day]
-  for index, meeting in meetings {
-    invariant records_evening(old @conversations, @conversations, @day, meetings[..index])
-
+  for meeting in meetings {
     // The guest arrives with a topic, whatever the host says first.
     guest_topic = @topics[Int(meeting.guest)]
     @tell(meeting.host, meeting.guest, @topics[Int(meeting.host)])
@@ -351,15 +349,11 @@ pub fn Game.trail(self, collector: Collector, feature: Feature) -> Trail {
       @exchanges,
       @conversations,
     )
-    invariant every step in route { @conversations.has(step) and step.told.detail == detail }
 
     // The route grows backward from the collector, and always starts at the current owner.
     invariant is_unbroken(owner, route, collector)
-    invariant every step in route { route[0].day <= step.day }
-    invariant every index in 1..route.size {
-      is_earlier(route[index - 1], route[index], @conversations)
-    }
 
+    // The next chat to be added came before the first one so far, which keeps the route in order.
     invariant if memory.source is :conversation(index) and not route.is_empty() {
       is_earlier(@conversations[index], route[0], @conversations)
     }

@@ -216,6 +216,8 @@ pub fn commands_keep_secrets(
   prove if command is :file(_) { is_kept }
   prove if command is :details(_) { is_kept }
   prove if command is :ask(_, _) and (old one).questions_left_today() == 0 { is_kept }
+
+  // A question that doesn't end the day comes first, which leaves only the evening to prove.
   prove if command is :ask(_, _) and (old one).questions_left_today() > 1 { is_kept }
   prove if command is :ask(_, _) { is_kept }
   proof_only(is_kept)
