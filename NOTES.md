@@ -9,11 +9,13 @@
 ## Rules that must always hold
 1. An open question never plants a detail. It changes nothing in anybody's head.
 2. Every false memory traces to one of my questions or to somebody's original mistake, through the
-   conversations that carried it.
+   conversations that carried it. The question comes first, and then each conversation in turn.
 3. The real sticker is fixed before the first interview, and never changes.
 4. I'm only blamed for a detail that I really suggested, to that person.
 5. Only a weak memory can be overwritten.
 6. Every case is fair: for each part of the sticker, somebody remembers the truth strongly.
+7. Until the envelope is opened, nothing that's printed gives away more than I was told: the rumor,
+   what each collector saw best, their answers, and who met and talked about which feature.
 
 ## Other rules that a player would notice
 - Each collector starts out sure of two features. The introduction names one, and it may be a

@@ -24,21 +24,44 @@ Here is `mabel crown` in case 7. Until you asked, she had never thought of a cro
            I can smell the bubble gum!"
 
 ## What's proved
-- An open question changes nobody's memory, or what they'll talk about, and only names a detail
-  that the collector already believed in. A leading question changes no memory but the one that it's
-  about. Telling the two kinds apart in a typed sentence is only tested.
-- Every false memory traces to somebody's original mistake, or to a leading question that you put
-  to them about that very detail, through an unbroken chain of conversations that carried it.
-  Putting that trail into words in the ending is only tested.
-- Nothing that you type changes the real sticker. That the ending shows it is only tested.
-- No question or chat overwrites a strong memory.
-- In every case, each of the real sticker's details starts out as somebody's strong memory.
+Each item ends with where its proof stops. Reading a typed sentence as a command is only tested.
+
+- **An open question plants nothing.** It changes nobody's memory, or what they'll talk about. It
+  gets the detail of a strong memory, the gist of a fair one, and otherwise nothing. The day's last
+  question still brings on the evening's chats. Putting an answer into words is only tested.
+- **A leading question changes no memory but the one that it's about.** The reply is what the
+  collector believes afterward, and is a yes only if that's what you suggested. No question or chat
+  overwrites a strong memory. Which weaker ones give way, for whom, is only tested.
+- **Every false memory has a true history.** It traces to somebody's original mistake, or to a
+  leading question that you put to them about that very detail, which they agreed to and hadn't
+  believed before. An unbroken chain of chats carried it from there, and runs forward in time: the
+  question first, and then each chat in turn. Putting that into words in the ending, with its names
+  and days, is only tested.
+- **That history is read from an honest record.** It holds just the questions that you asked, each
+  with its day, and one chat each way for each pair that met in the evening. Who talks about what,
+  and who is won over in a chat, is only tested.
+- **Nothing that you type changes the real sticker.** That the ending shows it is only tested.
+- **The screens keep the case's secrets.** The opening depends only on the case's number, the rumor
+  and what each collector saw best. Until you file, what a command prints also depends only on what
+  you've typed, the answers, who met and talked about which feature, and whether it's the last day.
+  The prompt, the refusal of a line that isn't understood and main's printing are outside that
+  proof. They're only tested, and so is that the notes hold no more than this list.
+- **Every case is fair.** Each of the real sticker's details starts out as somebody's strong memory.
+- **You get four questions a day, for at most four days,** and only a question uses one up.
 
 ## What's only tested
-Which weak memories give way, how details spread, the sixteen-question limit, the notebook, the
-pictures and the score. Scripted players also check that careful leading beats asking only open
-questions, which beats believing every "yes".
+Besides what's named above: the notebook, the pictures, the score and the mix of memories in a case.
+- src/model.tests plays drawn games against a plain model of the rules. It compares the replies,
+  each evening's news, and the ending's stories and score.
+- src/secrets.tests plays each drawn case beside a twin that has other secrets but gives the same
+  answers. They must print the same text until the envelope is opened.
+- In src/balance.tests, scripted players check that careful leading beats asking only open
+  questions, which beats believing every "yes".
+
+It isn't proved that the game never crashes. A few indexes and assumptions, such as that every
+detail has a picture, are checked as it runs.
 
 ## The code
 src/game.stet has the rules of memory, and src/deal.stet makes a case from its number.
 src/session.stet turns a typed line into lines to print, and only src/main.stet reads or prints.
+The briefing and the notebook are handed only `Leads` and `Notes`, which hold no secret.
