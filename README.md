@@ -24,7 +24,7 @@ Here is `mabel crown` in case 7. Until you asked, she had never thought of a cro
            I can smell the bubble gum!"
 
 ## What's proved
-Each item ends with where its proof stops. Reading a typed sentence as a command is only tested.
+These proofs begin once a typed sentence has been read as a command. Reading it is only tested.
 
 - **An open question plants nothing.** It changes nobody's memory, or what they'll talk about. It
   gets the detail of a strong memory, the gist of a fair one, and otherwise nothing. The day's last
@@ -47,7 +47,8 @@ Each item ends with where its proof stops. Reading a typed sentence as a command
   The prompt, the refusal of a line that isn't understood and main's printing are outside that
   proof. They're only tested, and so is that the notes hold no more than this list.
 - **Every case is fair.** Each of the real sticker's details starts out as somebody's strong memory.
-- **You get four questions a day, for at most four days,** and only a question uses one up.
+- **You get at most four questions a day, for at most four days,** and only a question uses one up.
+  That the fourth brings on the next day is only tested.
 
 ## What's only tested
 Besides what's named above: the notebook, the pictures, the score and the mix of memories in a case.
