@@ -46,6 +46,13 @@ test "only a question that's understood uses up time" {
   expect session.game == Game.new(fox_deal())
 }
 
+test "asking about the star of the sticker doesn't plant a border of stars" {
+  var session = Session.new(fox_deal())
+  _ = session.respond("Mabel, what was the star of the sticker?")
+  expect session.text_after("file fox fez banjo canoe moon rope")
+    .contains("You put nothing into anybody's head.")
+}
+
 test "the day's last question brings on the evening" {
   var session = Session.new(fox_deal())
   for _ in 0..3 { _ = session.respond("len hat") }
