@@ -46,6 +46,42 @@ test "a sentence is leading only if it names a detail, and goes to the person na
   expect parse(leading.join(" ")) == :ask(collector, :leading(detail))
 }
 
+// Every piece of the word, and the word with one more letter.
+fn near_spellings(word: Str) -> List<Text> {
+  var spellings = List<Text>()
+  for start in 0..word.size {
+    for end in start + 1..=word.size { spellings.push(word[start..end]) }
+  }
+
+  for letter in "abcdefghijklmnopqrstuvwxyz".chars { spellings.push("{word}{letter}") }
+  spellings
+}
+
+// A word belongs here only if an open question could have no other use for it.
+fn clear_spellings(detail: Detail) -> List<Text> {
+  singulars: List<Text> = match detail {
+    :mountains => ["mountain"]
+    :pyramids => ["pyramid"]
+    :zigzags => ["zigzag"]
+    :chains => ["chain"]
+    else => []
+  }
+
+  singulars + ["{detail.name}", "{detail.name}s"]
+}
+
+test "a word suggests a detail only if it can mean nothing else" {
+  detail = each(Detail.all)
+  suggestive = near_spellings(detail.name).filter(word => {
+    (parse("Mabel, what was the {word} of it?") catch _ { :nothing }) is :ask(_, :leading(_))
+  })
+
+  expect suggestive.sorted() == clear_spellings(detail).sorted()
+  for word in suggestive {
+    expect parse("mabel {word}") == :ask(:mabel, :leading(detail))
+  }
+}
+
 test "a doubtful question is refused" {
   expect parse("mabel hat crwon") fails :unknown_word("crwon")
   expect parse("mabel hat 👑") fails :unknown_word("👑")
