@@ -31,6 +31,8 @@
 - A vivid reply has a little extra. A memory from a real glimpse has the real one. A planted or
   mistaken memory has one that its first owner made up, and it travels with the memory.
 - A line with an unknown word, two collectors or two topics is refused, and costs no question.
+- A detail may be typed in the singular or the plural, except that "star", "heart" and "wave" are
+  unknown words. An open question could mean something else by them.
 - A description needs all six features, and is filed as soon as it has them. Until then, naming
   another detail for a feature replaces the earlier one, and asking a question discards the draft.
 - Quitting, or the end of the input, ends the game without showing the sticker.

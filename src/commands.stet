@@ -87,11 +87,19 @@ fn find_keywords(words: [Text]) -> Keywords {
   found
 }
 
-// Accepts "star" for stars, and "ropes" for rope.
+// Accepts "ropes" for rope, and "zigzag" for zigzags.
 fn detail_named(word: Str) -> Detail? {
-  Detail.from_name(word)
-    else Detail.from_name("{word}s")
-    else Detail.from_name(word.trim_suffix("s"))
+  Detail.from_name(word) else Detail.from_name(word.trim_suffix("s")) else singular_detail(word)
+}
+
+// "Star", "heart" and "wave" are left out, since an open question may use them in another sense, as
+// in "what was the star of the sticker?"
+table singular_detail(word: Str) -> Detail? {
+  "mountain" => :mountains
+  "pyramid"  => :pyramids
+  "zigzag"   => :zigzags
+  "chain"    => :chains
+  else       => none
 }
 
 table feature_named(word: Str) -> Feature? {

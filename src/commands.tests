@@ -72,7 +72,10 @@ fn clear_spellings(detail: Detail) -> List<Text> {
 
 test "a word suggests a detail only if it can mean nothing else" {
   detail = each(Detail.all)
-  suggestive = near_spellings(detail.name).filter(word => {
+
+  // There's an owl in "bowler".
+  words = near_spellings(detail.name).filter(word => (Detail.from_name(word) else detail) == detail)
+  suggestive = words.filter(word => {
     (parse("Mabel, what was the {word} of it?") catch _ { :nothing }) is :ask(_, :leading(_))
   })
 
