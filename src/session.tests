@@ -46,6 +46,17 @@ test "only a question that's understood uses up time" {
   expect session.game == Game.new(fox_deal())
 }
 
+test "no question is spent on a topic that the player didn't choose" {
+  var session = Session.new(fox_deal())
+  line = each(
+    "Mabel, tell me about the animal and the border",
+    "Mabel, what animal was wearing the crown?",
+    "Mabel, what was behind the animal?",
+  )
+  expect session.text_after(line).ends_with("[Monday: 4 questions left today]")
+  expect session.game == Game.new(fox_deal())
+}
+
 test "asking about the star of the sticker doesn't plant a border of stars" {
   var session = Session.new(fox_deal())
   _ = session.respond("Mabel, what was the star of the sticker?")
