@@ -85,6 +85,99 @@ test "a word suggests a detail only if it can mean nothing else" {
   }
 }
 
+// The next tests build sentences whose meaning is known, from every combination of these words.
+const things: [(Str, Feature); 6] = [
+  ("animal", :animal),
+  ("creature", :animal),
+  ("hat", :hat),
+  ("prop", :prop),
+  ("ride", :ride),
+  ("vehicle", :ride),
+]
+
+const areas: [(Str, Feature); 4] = [
+  ("background", :backdrop),
+  ("sky", :backdrop),
+  ("border", :border),
+  ("edge", :border),
+]
+
+const places: [Str; 8] = ["around", "behind", "by", "in", "on", "over", "under", "with"]
+const verbs: [Str; 4] = ["wearing", "holding", "carrying", "riding"]
+
+// Returns none if the sentence is refused.
+fn put_to_len(sentence: Str) -> Question? {
+  :ask(:len, question) =
+    (parse("Len, {sentence}") catch _ { return none }) else panic("it's a question for Len")
+  question
+}
+
+test "a sentence that asks about two features is refused" {
+  (one, feature) = each(things[..] + areas[..])
+  (other, other_feature) = each(things[..] + areas[..])
+  if feature == other_feature { return }
+
+  expect put_to_len("{one} {other}") is none
+  expect put_to_len("tell me about the {one} and the {other}") is none
+  expect put_to_len("do you remember the {one}, or the {other}?") is none
+}
+
+test "a sentence that mentions another feature asks about its own, or is refused" {
+  (asked, feature) = each(things[..] + areas[..])
+  link = each(places[..] + verbs[..])
+  for (other, _) in things[..] + areas[..] {
+    question = put_to_len("what {asked} was {link} the {other}?")
+    expect question is none or question == :open(feature)
+  }
+
+  for detail in Detail.all.filter(each => each.feature != feature) {
+    expect put_to_len("what {asked} was {link} {detail.phrase}?") is none
+  }
+}
+
+test "a sentence that only points from a feature to something unnamed is refused" {
+  (thing, _) = each(things)
+  for place in places {
+    expect put_to_len("what was {place} the {thing}?") is none
+    expect put_to_len("what was the {thing} {place}, do you think?") is none
+    expect put_to_len("what did the animal have {place} it?") is none
+  }
+
+  for verb in verbs {
+    expect put_to_len("what was {verb} the {thing}?") is none
+    expect put_to_len("what was {verb} it?") is none
+  }
+}
+
+test "a sentence may say \"the animal\" in place of \"it\"" {
+  (before, after, question) = each(
+    ("what was", " wearing?", Question.open(:hat)),
+    ("what did", " have on its head?", Question.open(:hat)),
+    ("what was on", "'s head?", Question.open(:hat)),
+    ("what hat was on", "?", Question.open(:hat)),
+    ("what did", " hold?", Question.open(:prop)),
+    ("what did", " ride?", Question.open(:ride)),
+    ("what was", " riding on?", Question.open(:ride)),
+    ("what was in the sky behind", "?", Question.open(:backdrop)),
+    ("wasn't", " carrying a banjo?", Question.leading(:banjo)),
+  )
+
+  expect put_to_len("{before} the {each("animal", "creature")}{after}") == question
+}
+
+test "a plain question about one feature is understood" {
+  (asked, feature) = each(things[..] + areas[..])
+  sentence = each(
+    "what was the {asked}?",
+    "what was the {asked} on the sticker?",
+    "what {asked} was on it?",
+    "what {asked} did it have on?",
+    "what did the {asked} look like?",
+    "tell me about its {asked}",
+  )
+  expect put_to_len(sentence) == :open(feature)
+}
+
 test "a doubtful question is refused" {
   expect parse("mabel hat crwon") fails :unknown_word("crwon")
   expect parse("mabel hat 👑") fails :unknown_word("👑")
