@@ -30,7 +30,9 @@
   topics, but not the details.
 - A vivid reply has a little extra. A memory from a real glimpse has the real one. A planted or
   mistaken memory has one that its first owner made up, and it travels with the memory.
-- A line with an unknown word, two collectors or two topics is refused, and costs no question.
+- A line with an unknown word is refused, and costs no question. So is a question with two
+  collectors or two topics, or one that only points from a feature to something unnamed, as "what
+  was under the hat?" does. In "what was the animal holding?", the animal isn't a second topic.
 - A detail may be typed in the singular or the plural, except that "star", "heart" and "wave" are
   unknown words. An open question could mean something else by them.
 - A description needs all six features, and is filed as soon as it has them. Until then, naming

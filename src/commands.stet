@@ -1,5 +1,5 @@
-// Reads a line that the player typed. Questions are in loose English, and only their key words
-// count.
+// Reads a line that the player typed. Questions are in loose English, and are read by their key
+// words.
 import ./collectors { Collector }
 import ./game { Question }
 import ./sticker { Detail, Feature }
@@ -70,22 +70,65 @@ type Keywords {
 
 fn find_keywords(words: [Text]) -> Keywords {
   var found = Keywords {}
-  for word in words {
+  for index, word in words {
     if Collector.from_name(word) is some(collector) {
       found.collectors.push_unique(collector)
     } else if detail_named(word) is some(detail) {
       found.details.push_unique(detail)
     } else if feature_named(word) is some(feature) {
-      found.features.push_unique(feature)
+      (before, after) = (words[..index], words[index + 1..])
+      if points_elsewhere(before, word, after) { fail Confusion.no_topic }
+      if not just_means_it(before, word, after) { found.features.push_unique(feature) }
     } else if not filler_words.words().has(word) {
       fail Confusion.unknown_word(word)
     }
   }
 
-  // In "what was the animal holding?", the animal isn't the topic.
-  if found.features.size > 1 { found.features.retain(feature => feature != :animal) }
   found
 }
+
+// Whether a feature's word only points the way to something that the sentence doesn't name. Areas
+// don't: "what was in the background?" is about the background.
+fn points_elsewhere(before: [Text], word: Str, after: [Text]) -> Bool {
+  // "What was riding it?"
+  if is_verb(word) and before.last_items(2).join(" ") is "what was" | "what is" | "what s" {
+    return true
+  }
+
+  is_animal = feature_named(word) == :animal
+  is_object = word is "hat" | "prop" | "ride" | "vehicle"
+  if not (is_animal or is_object) or not is_determiner(before.last() else "") { return false }
+
+  // "What was under the hat?"
+  if is_object and ends_with_place(before) { return true }
+
+  // "What was the animal on?", but not "what was the animal on the sticker?"
+  beyond = after.get(1) else ""
+  is_place(after.first() else "") and beyond != "it" and not is_determiner(beyond)
+}
+
+// In "what was the animal holding?" and "what hat was on the animal?", the animal isn't a topic.
+fn just_means_it(before: [Text], word: Str, after: [Text]) -> Bool {
+  next = after.first() else ""
+  feature_named(word) == :animal
+    and is_determiner(before.last() else "")
+    and (ends_with_place(before) or is_verb(next) or next is "had" | "has" | "have" | "s")
+}
+
+// Whether the words end as "under the" does.
+fn ends_with_place(words: [Text]) -> Bool {
+  words.last_items(2) is [place, determiner] and is_place(place) and is_determiner(determiner)
+}
+
+fn is_verb(word: Str) -> Bool {
+  word is "carrying" | "hold" | "holding" | "ride" | "riding" | "wear" | "wearing"
+}
+
+fn is_place(word: Str) -> Bool {
+  word is "around" | "behind" | "by" | "in" | "on" | "over" | "under" | "with"
+}
+
+fn is_determiner(word: Str) -> Bool { word is "her" | "his" | "its" | "that" | "the" | "your" }
 
 // Accepts "ropes" for rope, and "zigzag" for zigzags.
 fn detail_named(word: Str) -> Detail? {

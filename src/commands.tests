@@ -135,6 +135,14 @@ test "a sentence that mentions another feature asks about its own, or is refused
   }
 }
 
+test "a sentence that picks out a feature by another's detail doesn't suggest that detail" {
+  (asked, feature) = each(things[..] + areas[..])
+  place = each(places)
+  for detail in Detail.all.filter(each => each.feature != feature) {
+    expect put_to_len("what was the {asked} {place} {detail.phrase}?") is none
+  }
+}
+
 test "a sentence that only points from a feature to something unnamed is refused" {
   (thing, _) = each(things)
   for place in places {
@@ -160,6 +168,8 @@ test "a sentence may say \"the animal\" in place of \"it\"" {
     ("what was", " riding on?", Question.open(:ride)),
     ("what was in the sky behind", "?", Question.open(:backdrop)),
     ("wasn't", " carrying a banjo?", Question.leading(:banjo)),
+    ("did", " have a crown?", Question.leading(:crown)),
+    ("was the moon behind", "?", Question.leading(:moon)),
   )
 
   expect put_to_len("{before} the {each("animal", "creature")}{after}") == question
@@ -188,6 +198,7 @@ test "a doubtful question is refused" {
   expect parse("mabel hat border") fails :several_topics
   expect parse("mabel crown or fez") fails :several_topics
   expect parse("mabel, what was the fox wearing?") fails :several_topics
+  expect parse("mabel, what was the fox on the ride?") fails :no_topic
 }
 
 test "a description has at most one detail for each feature" {
