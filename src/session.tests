@@ -16,6 +16,11 @@ test "the opening gives the rumor, and what each collector saw best" (seed: Int)
   }
 }
 
+test "a rumor of several things reads properly" {
+  text = unwrapped(Session.new(Deal { ..fox_deal(), rumor: :waves }).opening(1))
+  expect text.contains("waves on it.") and not text.contains("there was waves")
+}
+
 test "a question is repeated as it was understood, and answered" {
   var session = Session.new(fox_deal())
   expect session.text_after("iris crown") == """
