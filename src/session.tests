@@ -21,6 +21,27 @@ test "a rumor of several things reads properly" {
   expect text.contains("waves on it.") and not text.contains("there was waves")
 }
 
+test "no screen gives a plural detail a singular verb" {
+  detail = each(Detail.mountains, :pyramids, :stars, :hearts, :waves, :zigzags, :chains)
+  var session = Session.new(Deal { ..fox_deal([(:iris, detail, :strong)]), rumor: detail })
+  var text = unwrapped(session.opening(1))
+  for collector in Collector.all {
+    for topic in [detail.name, detail.feature.name, detail.lookalike().name] {
+      text += " {unwrapped(session.respond("{collector.name} {topic}"))}"
+    }
+  }
+
+  for line in ["notes", "file fox fez banjo canoe moon rope"] {
+    text += " {unwrapped(session.respond(line))}"
+  }
+
+  for verb in ["was", "is"] {
+    for slip in ["there {verb} {detail.name}", "{detail.name} {verb} "] {
+      expect not text.lower_ascii().contains(slip)
+    }
+  }
+}
+
 test "a question is repeated as it was understood, and answered" {
   var session = Session.new(fox_deal())
   expect session.text_after("iris crown") == """
