@@ -13,7 +13,7 @@ pub fn opening(edit page: Page, leads: Leads, case_number: Int) {
     envelope, and Gum & Paste magazine wants your description before it's opened.
     """)
   page.paragraph("""
-    "You have until Thursday night," says your editor. "And a reader swears that there was
+    "You have until Thursday night," says your editor. "And a reader swears that it had
     {leads.rumor.phrase} on it. That would make a lovely cover, if anybody should mention it."
     """)
   people(edit page, leads)

@@ -5,7 +5,7 @@ fn Session.text_after(edit self, line: Str) -> Text { @respond(line).lines.join(
 test "the opening gives the rumor, and what each collector saw best" (seed: Int) {
   deal = Deal.new(seed)
   text = unwrapped(Session.new(deal).opening(seed))
-  expect text.contains("swears that there was {deal.rumor.phrase} on it.")
+  expect text.contains("swears that it had {deal.rumor.phrase} on it.")
   for collector in Collector.all {
     portrait = text.split_text("* ")
         .first_where(each => each.starts_with("{collector.first_name} is "))
