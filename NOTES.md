@@ -18,6 +18,7 @@
    what each collector saw best, their answers, and who met and talked about which feature.
 
 ## Other rules that a player would notice
+- The editor's rumor is true in about one case in four.
 - Each collector starts out sure of two features. The introduction names one, and it may be a
   mistake. Of the other four memories, two yield a gist to an open question, and two yield nothing.
 - Mabel and Len give up any memory that isn't strong. Dev and Otto keep one that yields a gist.

@@ -26,3 +26,14 @@ test "four different people meet on each evening but the last" (seed: Int) {
     expect Set.of(meetings.map(each => each.host) + meetings.map(each => each.guest)).size == 4
   }
 }
+
+// A rumor that was always true would give a detail away, and one that never was would rule it out.
+test "the rumor is true in about one case in four" {
+  var true_rumors = 0
+  for seed in 0..1000 {
+    deal = Deal.new(seed)
+    if deal.sticker.shows(deal.rumor) { true_rumors += 1 }
+  }
+
+  expect 200 < true_rumors < 300
+}
