@@ -5,6 +5,13 @@
   the collector now believes, and changes nothing.
 - Is a suggestion that happens to be true "planted"? We say yes, if it replaced a different memory.
   The reveal owns up to it as a lucky guess.
+- Is "what was behind the walrus?" a leading question? We say yes, since it names a detail, so it
+  can plant a walrus. The game could instead ask before it puts a doubtful question.
+- Is the player to blame for confirming somebody's faint mistake? We say no, though the question
+  makes it strong and gets it talked about. The ending may still say "You put nothing into
+  anybody's head."
+- Should the player see the description before the envelope is opened? We say no. So "stars", typed
+  at "Which backdrop?", fills in the border without a word, and the border is never asked for.
 
 ## Rules that must always hold
 1. An open question never plants a detail. It changes nothing in anybody's head.

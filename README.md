@@ -24,7 +24,8 @@ Here is `mabel crown` in case 7. Until you asked, she had never thought of a cro
            I can smell the bubble gum!"
 
 ## What's proved
-These proofs begin once a typed sentence has been read as a command. Reading it is only tested.
+These proofs begin once a typed sentence has been read as a command. Reading it is only tested, and
+goes by key words, so an unusual sentence can be misread. One that names a detail is never open.
 
 - **An open question plants nothing.** It changes nobody's memory, or what they'll talk about. It
   gets the detail of a strong memory, the gist of a fair one, and otherwise nothing. The day's last
@@ -45,13 +46,16 @@ These proofs begin once a typed sentence has been read as a command. Reading it 
   and what each collector saw best. Until you file, what a command prints also depends only on what
   you've typed, the answers, who met and talked about which feature, and whether it's the last day.
   The prompt, the refusal of a line that isn't understood and main's printing are outside that
-  proof. They're only tested, and so is that the notes hold no more than this list.
+  proof. They're only tested, and so is that the screens are handed no more than these lists.
 - **Every case is fair.** Each of the real sticker's details starts out as somebody's strong memory.
 - **You get at most four questions a day, for at most four days,** and only a question uses one up.
   That the fourth brings on the next day is only tested.
 
 ## What's only tested
-Besides what's named above: the notebook, the pictures, the score and the mix of memories in a case.
+Besides what's named above: the notebook, the pictures, the score, the odds of the rumor and the mix
+of memories in a case.
+- src/commands.tests builds sentences whose meaning is known. Each must be read as it was meant or
+  be refused, and the plain ones must be understood.
 - src/model.tests plays drawn games against a plain model of the rules. It compares the replies,
   each evening's news, and the ending's stories and score.
 - src/secrets.tests plays each drawn case beside a twin that has other secrets but gives the same
