@@ -25,6 +25,30 @@ test "no filler word is a key word" {
   for word in filler_words.words() { expect find_keywords([word]) == Keywords {} }
 }
 
+// Whether a shuffle happened to make a phrase such as "under the hat", "the hat on", "the animal
+// had" or "what was riding", which asks about something other than the feature in it.
+fn has_pointing_phrase(sentence: Str) -> Bool {
+  text = " {sentence} "
+  determiners: [Str; 6] = ["her", "his", "its", "that", "the", "your"]
+  if ["was", "is", "s"].any(
+    be => (verbs[..] + ["hold", "ride", "wear"]).any(verb => text.contains(" what {be} {verb} "))
+  ) {
+    return true
+  }
+
+  for (thing, feature) in things {
+    for determiner in determiners {
+      (before, some(after)) = text.cut_text(" {determiner} {thing} ") else continue
+      (next, beyond) = (after.words().get(0) else "", after.words().get(1) else "")
+      return places.any(place => before.ends_with(" {place}"))
+        or (places.has(next) and beyond != "it" and not determiners.has(beyond))
+        or (feature == :animal and next is "had" | "has" | "have" | "s")
+    }
+  }
+
+  false
+}
+
 // Reading an open question as a leading one would plant a detail that the player never named.
 test "a sentence is leading only if it names a detail, and goes to the person named" (seed: Int) {
   var rng = random.new(seed)
@@ -42,7 +66,14 @@ test "a sentence is leading only if it names a detail, and goes to the person na
   rng.shuffle(edit open)
   rng.shuffle(edit leading)
 
-  expect parse(open.join(" ")) is :ask(asked, :open(_)) and asked == collector
+  sentence = open.join(" ")
+  command: Command? = parse(sentence) catch :no_topic { none }
+  expect if has_pointing_phrase(sentence) {
+    command is none
+  } else {
+    command is some(:ask(asked, :open(_))) and asked == collector
+  }
+
   expect parse(leading.join(" ")) == :ask(collector, :leading(detail))
 }
 
