@@ -1,10 +1,6 @@
 # Notes
 
 ## Open questions about the spec
-- May an open question bring back a detail that was planted earlier? We say yes. It reports what
-  the collector now believes, and changes nothing.
-- Is a suggestion that happens to be true "planted"? We say yes, if it replaced a different memory.
-  The reveal owns up to it as a lucky guess.
 - Is "what was behind the walrus?" a leading question? We say yes, since it names a detail, so it
   can plant a walrus. The game could instead ask before it puts a doubtful question.
 - Is the player to blame for confirming somebody's faint mistake? We say no, though the question
@@ -32,6 +28,10 @@
   Iris gives up only her faintest.
 - After a leading question or a chat about a feature, the listener's memory of it is strong, whether
   it changed or not. So a planted detail can't be taken back.
+- An open question may repeat a detail that was planted earlier. It reports what the collector now
+  believes.
+- A true suggestion that replaced a different memory counts as planted. The ending says that it
+  happens to be true.
 - Suggesting what somebody already believes plants nothing, even if they're wrong.
 - Two pairs meet on each of the first three evenings. Each person brings up the feature that they
   were last led on or won over about, or else the one that they saw best. The player hears the
