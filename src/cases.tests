@@ -1,0 +1,70 @@
+// Games that players reported, played in case 7 as they were typed.
+import ./deal { Deal }
+import ./fixtures { unwrapped }
+import ./session { Session }
+
+const real = "file walrus stetson balloon broomstick pyramids rope"
+
+// Returns what the last line prints.
+fn after(lines: [Str]) -> Text {
+  var session = Session.new(Deal.new(7)), text = ""
+  for line in lines {
+    page = session.respond(line)
+    expect page.lines.all(row => row.size <= 78)
+    text = unwrapped(page)
+  }
+
+  text
+}
+
+test "the ending blames me for making Mabel sure of her mistake" {
+  text = after(["mabel umbrella", "len hat", "len hat", "len hat", real])
+  expect text.contains(
+    [
+      "- Mabel was wrong from the start, with an umbrella from her grandmother's cookie tin.",
+      "! You made Mabel sure of the umbrella on Monday.",
+      "- Dev caught the umbrella from Mabel on Monday evening. It began as Mabel's mistake.",
+      "Until then, Dev had it right. RIDE",
+    ].join(" ")
+  )
+  expect text.ends_with(
+    [
+      "= Mistakes that you made them sure of: the umbrella.",
+      "The article is perfect. But somebody is going to treasure a memory that you made.",
+    ].join(" ")
+  )
+  expect not text.contains("You put nothing") and not text.contains("now your work")
+}
+
+test "a mistake that a chat had made strong isn't mine, and one that I confirmed isn't planted" {
+  monday: [Str; 4] = ["len hat"; 4]
+  text = after(monday[..] + ["iris frog", "mabel chains", "mabel crown", real])
+  expect text.contains("with a frog from the cover of her Latin primer. HAT")
+  expect text.contains("cookie tin. ! You made Mabel sure of the chains on Tuesday. ==")
+  expect text.contains(
+    [
+      "What you put into their heads: the crown. 1 memory is now your work.",
+      "Mistakes that you made them sure of: the chains.",
+    ].join(" ")
+  )
+}
+
+test "I'm not blamed for repeating a mistake that was already strong" {
+  text = after(["otto crown", "iris walrus", "iris frog", real])
+  expect text == after([real])
+  expect text.contains("You put nothing into anybody's head.")
+}
+
+test "a mistake is confirmed only once, and printing it isn't printing what I planted" {
+  filed = "file walrus stetson balloon rocket pyramids rope"
+  text = after(["mabel chains", "len rocket", "len rocket", filed])
+  expect text.contains("fairground ride. ! You made Len sure of the rocket on Monday. BACKDROP")
+  expect text.count("sure of the rocket") == 1
+  expect text.contains("You got 5 of 6 right")
+  expect text.ends_with(
+    [
+      "= Mistakes that you made them sure of: the rocket, the chains.",
+      "The magazine runs a small correction. Nobody can run one in the collectors' heads.",
+    ].join(" ")
+  )
+}
