@@ -1,6 +1,7 @@
+import random
 import ./collectors { Strength }
 import ./deal { Deal, Meeting }
-import ./fixtures { fox_deal, fox_sticker, unwrapped }
+import ./fixtures { drawn_questions, fox_deal, fox_sticker, unwrapped, with_echoes }
 import ./game { Question }
 
 fn ending(game: Game, filed: Sticker) -> Text {
@@ -152,4 +153,24 @@ test "every false memory is explained, and only suggested details are blamed on 
       }
     }
   }
+}
+
+test "I'm cleared only if no yes that I got changed a mind or hardened a falsehood" (seed: Int) {
+  var rng = random.new(seed), game = Game.new(Deal.new(seed)), did_harm = false
+  drawn = drawn_questions(edit rng)
+  for index, (collector, question) in with_echoes(drawn, game.deal, 0.9, edit rng) {
+    before = game.memory(collector, question.feature())
+    if game.ask(collector, question) is :agreed(detail, _) {
+      is_surer = game.memory(collector, detail.feature).strength != before.strength
+      if detail != before.detail or (is_surer and not game.deal.sticker.shows(detail)) {
+        did_harm = true
+      }
+    }
+
+    if index % 4 == 3 and not game.is_last_day() { _ = game.pass_evening() }
+  }
+
+  text = ending(game, game.deal.sticker)
+  expect text.contains("You put nothing") == not did_harm
+  expect text.contains("it's all their own") == not did_harm
 }

@@ -51,6 +51,24 @@ pub fn drawn_questions(edit rng: random.Rng) -> List<(Collector, Question)> {
   questions
 }
 
+// Turns some of the leading questions into ones that suggest what the collector was dealt. A drawn
+// question seldom names somebody's own mistake, and a drawn game nearly always plants something.
+pub fn with_echoes(
+  questions: [(Collector, Question)],
+  deal: Deal,
+  chance: F64,
+  edit rng: random.Rng,
+) -> List<(Collector, Question)> {
+  var echoed = copy questions
+  for index, (collector, question) in questions {
+    if chance > 0.0 and question is :leading(detail) and rng.chance(chance) {
+      echoed[index] = (collector, :leading(deal.recollection(collector, detail.feature).detail))
+    }
+  }
+
+  echoed
+}
+
 // The line that a player would type to ask it.
 pub fn typed(collector: Collector, question: Question) -> Text {
   match question {

@@ -4,7 +4,7 @@
 import random
 import ./collectors { Collector, Strength }
 import ./deal { Deal, Flourish }
-import ./fixtures { drawn_questions, typed, unwrapped }
+import ./fixtures { drawn_questions, typed, unwrapped, with_echoes }
 import ./game { Answer, Question }
 import ./session { Session }
 import ./sticker { Detail, Feature }
@@ -26,6 +26,7 @@ type Model {
   deal: Deal,
   beliefs: Map<(Collector, Feature), Belief> = Map(),
   topics: Map<Collector, Feature> = Map(),
+  confirmed_on: Map<(Collector, Feature), Size> = Map(),
   day: Size = 0,
 }
 
@@ -87,6 +88,13 @@ fn Model.answer(edit self, collector: Collector, question: Question) -> Answer {
       }
     }
     :leading(detail) => {
+      was = @belief(collector, detail.feature)
+      if was.beginning == :mistaken(collector)
+          and was.detail == detail
+          and was.strength != :strong {
+        @confirmed_on[(collector, detail.feature)] = @day
+      }
+
       flourish = @deal.imagined_flourish(collector, detail.feature)
       beginning = Beginning.suggested(collector, @day)
       _ = @hear(collector, Belief { detail, flourish, strength: :strong, beginning })
@@ -177,6 +185,12 @@ fn Model.account(self, filed: Detail) -> Text {
       parts.push("- {collector.first_name} was wrong from the start,")
       parts.push("with {recalled.phrase} from {mistake_sources[Int(collector)]}.")
     }
+
+    if @confirmed_on.get((collector, feature)) is some(day) {
+      parts.push(
+        "! You made {collector.first_name} sure of the {recalled.name} on {weekdays[day]}."
+      )
+    }
   }
 
   in_turn = Collector.all.sorted_by(each => @belief(each, feature).tellers.size)
@@ -185,12 +199,13 @@ fn Model.account(self, filed: Detail) -> Text {
 
 fn listed(details: [Detail]) -> Text { details.map(detail => "the {detail.name}").join(", ") }
 
-// What the ending says of the player, up to its last word.
-fn Model.reckoning(self, filed: [Detail]) -> Text {
-  var planted = List<Detail>(), count = 0
+// What the ending says of the player, after the score.
+fn Model.reckoning(self, filed: [Detail], right: Int) -> Text {
+  var planted = List<Detail>(), confirmed = List<Detail>(), count = 0
   for feature in Feature.all {
     for collector in Collector.all {
       held = @belief(collector, feature)
+      if @confirmed_on.has((collector, feature)) { confirmed.push_unique(held.detail) }
       if held.beginning is :suggested(_, _) {
         planted.push_unique(held.detail)
         count += 1
@@ -198,20 +213,43 @@ fn Model.reckoning(self, filed: [Detail]) -> Text {
     }
   }
 
-  if count == 0 { return "You put nothing into anybody's head." }
-  work = if count == 1 { "1 memory is" } else { "{count} memories are" }
-  owned_up = "What you put into their heads: {listed(planted)}. {work} now your work."
+  var parts = List<Text>()
+  if count > 0 {
+    work = if count == 1 { "1 memory is" } else { "{count} memories are" }
+    parts.push("What you put into their heads: {listed(planted)}. {work} now your work.")
+  }
+
+  if confirmed.size > 0 {
+    parts.push("Mistakes that you made them sure of: {listed(confirmed)}.")
+  }
+
+  is_cleared = parts.is_empty()
+  if is_cleared { parts.push("You put nothing into anybody's head.") }
+
   printed = planted.filter(detail => filed.has(detail) and not @deal.sticker.shows(detail))
-  if printed.is_empty() { return owned_up }
-  "{owned_up} You printed what you had planted yourself: {listed(printed)}."
+  if printed.size > 0 {
+    parts.push("You printed what you had planted yourself: {listed(printed)}.")
+  }
+
+  "{parts.join(" ")} {last_paragraph(printed.size > 0, right, is_cleared)}"
+}
+
+table last_paragraph(printed_a_plant: Bool, right: Int, is_cleared: Bool) -> Str {
+  true | _     | _     => "The collectors write in to say that the proof must be a fake. They remember yours so well."
+  _    | 0..=3 | _     => "Your editor moves you to the crossword. It was a lovely sticker, though nobody ever had it."
+  _    | 4..=5 | true  => "The magazine runs a small correction. The collectors would all talk to you again."
+  _    | 4..=5 | false => "The magazine runs a small correction. Nobody can run one in the collectors' heads."
+  _    | _     | true  => "Your editor frames the article. Five people have their sticker back, and it's all their own."
+  _    | _     | false => "The article is perfect. But somebody is going to treasure a memory that you made."
 }
 
 // Plays one game on both, and returns the model as it stood at the end.
-fn play_both(seed: Int) -> Model {
+fn play_both(seed: Int, echo_chance: F64 = 0.0) -> Model {
   var rng = random.new(seed)
   deal = Deal.new(rng.below(1_000_000))
   var session = Session.new(deal), model = Model.new(deal)
-  for index, (collector, question) in drawn_questions(edit rng) {
+  questions = drawn_questions(edit rng)
+  for index, (collector, question) in with_echoes(questions, deal, echo_chance, edit rng) {
     text = unwrapped(session.respond(typed(collector, question)))
     reply = voices.reply(collector, model.answer(collector, question))
     heard = "You: \"{voices.question_text(question)}\" {collector.first_name}: \"{reply}\""
@@ -235,9 +273,9 @@ fn play_both(seed: Int) -> Model {
   (accounts, some(verdict)) = ending.cut_text(" == You got ") else panic("it has a score")
   expect accounts[accounts.find_bytes("ANIMAL") else 0..]
     == filed.map(detail => model.account(detail)).join(" ")
-  expect verdict.starts_with("{filed.count(detail => deal.sticker.shows(detail))} of 6 right =")
-  expect verdict.contains("= {model.reckoning(filed)} ")
-  expect verdict.contains("You printed") == model.reckoning(filed).contains("You printed")
+  right = filed.count(detail => deal.sticker.shows(detail))
+  expect verdict.starts_with("{right} of 6 right =")
+  expect verdict.ends_with("= {model.reckoning(filed, right)}")
   model
 }
 
@@ -252,4 +290,16 @@ test "they also agree on late questions, and on details that pass through severa
   expect beliefs.any(each => each.beginning is :suggested(_, 3))
   expect beliefs.any(each => each.beginning is :suggested(_, 1) and each.tellers.size == 2)
   expect beliefs.any(each => each.beginning is :mistaken(_) and each.tellers.size >= 2)
+}
+
+test "they also agree when the player repeats what people were dealt" {
+  echo_chance = each(0.5, 1.0)
+  var models = List<Model>()
+  for seed in 0..200 { models.push(play_both(seed, echo_chance)) }
+
+  for day in 0..4 {
+    expect models.any(model => model.confirmed_on.values().has(day))
+  }
+
+  expect models.any(model => model.confirmed_on.size >= 3)
 }
