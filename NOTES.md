@@ -3,9 +3,6 @@
 ## Open questions about the spec
 - Is "what was behind the walrus?" a leading question? We say yes, since it names a detail, so it
   can plant a walrus. The game could instead ask before it puts a doubtful question.
-- Is the player to blame for confirming somebody's faint mistake? We say no, though the question
-  makes it strong and gets it talked about. The ending may still say "You put nothing into
-  anybody's head."
 - Should the player see the description before the envelope is opened? We say no. So "stars", typed
   at "Which backdrop?", fills in the border without a word, and the border is never asked for.
 
@@ -14,11 +11,14 @@
 2. Every false memory traces to one of my questions or to somebody's original mistake, through the
    conversations that carried it. The question comes first, and then each conversation in turn.
 3. The real sticker is fixed before the first interview, and never changes.
-4. I'm only blamed for a detail that I really suggested, to that person.
+4. I'm only blamed for a detail that I really suggested, to that person, on the day that the ending
+   gives.
 5. Only a weak memory can be overwritten.
 6. Every case is fair: for each part of the sticker, somebody remembers the truth strongly.
 7. Until the envelope is opened, nothing that's printed gives away more than I was told: the rumor,
    what each collector saw best, their answers, and who met and talked about which feature.
+8. The ending says that I put nothing into anybody's head only if I planted nothing and confirmed no
+   mistake.
 
 ## Other rules that a player would notice
 - The editor's rumor is true in about one case in four.
@@ -33,6 +33,13 @@
 - A true suggestion that replaced a different memory counts as planted. The ending says that it
   happens to be true.
 - Suggesting what somebody already believes plants nothing, even if they're wrong.
+- The player confirms a mistake by suggesting the very detail that a collector has had wrong from
+  the start, while that memory isn't yet strong. The ending says so just after that collector's
+  "wrong from the start" line. The summing up lists each such detail once, by feature and then by
+  collector, after any that were planted.
+- A confirmed mistake isn't planted. It's not counted as the player's work, and whoever catches it
+  has caught that collector's mistake. But the last paragraph is chosen as if something had been
+  planted and not printed, unless the player did print something that they planted.
 - Two pairs meet on each of the first three evenings. Each person brings up the feature that they
   were last led on or won over about, or else the one that they saw best. The player hears the
   topics, but not the details.

@@ -1,7 +1,7 @@
 // The ending: the real sticker, and where every false memory came from.
 import ./calendar { day_name }
 import ./collectors { Collector }
-import ./game { Game }
+import ./game { Confirmation, Game }
 import ./page { Page }
 import ./picture
 import ./sticker { Detail, Feature, Sticker }
@@ -30,6 +30,9 @@ fn explain_feature(edit page: Page, game: Game, filed: Detail) {
 
   for collector in Collector.all {
     if original_mistake(game, collector, feature) is some(text) { page.item("        - ", text) }
+    if game.confirmation(collector, feature) is some(confirmed) {
+      page.item("        ! ", confirmation_text(confirmed))
+    }
   }
 
   // Each memory comes after the one that it was caught from.
@@ -57,6 +60,11 @@ fn original_mistake(game: Game, collector: Collector, feature: Feature) -> Text?
   if game.deal.sticker.shows(recalled) { return none }
   source = mistake_source(collector)
   "{collector.first_name} was wrong from the start, with {recalled.phrase} from {source}."
+}
+
+fn confirmation_text(confirmed: Confirmation) -> Text {
+  name = confirmed.collector.first_name
+  "You made {name} sure of the {confirmed.detail.name} on {day_name(confirmed.day)}."
 }
 
 // Returns none for a memory that its owner always had, or that goes back to a real glimpse.
@@ -103,25 +111,37 @@ fn planted_memories(game: Game) -> List<Detail> {
   })
 }
 
+// Lists a detail once for each collector whom a question made sure of it.
+fn confirmed_mistakes(game: Game) -> List<Detail> {
+  Feature.all.flat_map(feature => {
+    Collector.all.filter_map(collector => game.confirmation(collector, feature)?.detail)
+  })
+}
+
 fn sum_up(edit page: Page, game: Game, filed: Sticker) {
   right = Feature.all.count(feature => game.deal.sticker.shows(filed.detail(feature)))
   memories = planted_memories(game)
   planted = Set.of(memories).keys()
   inventions = planted.filter(detail => filed.shows(detail) and not game.deal.sticker.shows(detail))
+  confirmed = Set.of(confirmed_mistakes(game)).keys()
+  has_clean_hands = planted.is_empty() and confirmed.is_empty()
 
   page.heading("You got {right} of 6 right")
-  if planted.is_empty() {
-    page.line("You put nothing into anybody's head.")
-  } else {
+  if has_clean_hands { page.line("You put nothing into anybody's head.") }
+  if not planted.is_empty() {
     count = memories.size.with_noun("memory is", "memories are")
     page.item("", "What you put into their heads: {listed(planted)}. {count} now your work.")
+  }
+
+  if not confirmed.is_empty() {
+    page.item("", "Mistakes that you made them sure of: {listed(confirmed)}.")
   }
 
   if not inventions.is_empty() {
     page.item("", "You printed what you had planted yourself: {listed(inventions)}.")
   }
 
-  page.paragraph(last_word(right, planted.is_empty(), not inventions.is_empty()))
+  page.paragraph(last_word(right, has_clean_hands, not inventions.is_empty()))
 }
 
 fn listed(details: [Detail]) -> Text { details.map(detail => "the {detail.name}").join(", ") }

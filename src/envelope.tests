@@ -39,7 +39,7 @@ test "a planted detail is followed from the question into print" {
   expect text.contains("You printed what you had planted yourself: the rocket.")
 }
 
-test "a mistake isn't the player's fault, even if the player repeated it" {
+test "a mistake that the player confirmed is still its owner's, and isn't planted" {
   var game = Game.new(fox_deal([(:mabel, :crown, :hazy)]))
   _ = game.ask(:mabel, :leading(:crown))
   _ = game.pass_evening()
@@ -47,7 +47,31 @@ test "a mistake isn't the player's fault, even if the player repeated it" {
   text = ending(game, fox_sticker())
   expect text.contains("- Mabel was wrong from the start, with a crown from her grandmother's")
   expect text.contains("- Dev caught the crown from Mabel on Monday evening. It began as Mabel's")
-  expect text.contains("You put nothing into anybody's head.")
+  expect text.contains("cookie tin. ! You made Mabel sure of the crown on Monday. - Dev caught")
+  expect text.contains("= Mistakes that you made them sure of: the crown. The article is perfect.")
+}
+
+test "confirmed mistakes are listed once each, by feature and then by collector" {
+  mistakes: List<(Collector, Detail, Strength)> = [
+    (:otto, :crown, :fair),
+    (:dev, :helmet, :faint),
+    (:mabel, :crown, :hazy),
+    (:len, :owl, :fair),
+  ]
+
+  var game = Game.new(fox_deal(mistakes))
+  for (collector, detail, _) in mistakes { _ = game.ask(collector, :leading(detail)) }
+  _ = game.ask(:iris, :leading(:rocket))
+
+  filed = Sticker.of([:owl, :fez, :banjo, :rocket, :moon, :rope]) else panic("it has all six")
+  expect ending(game, filed).ends_with(
+    [
+      "= What you put into their heads: the rocket. 1 memory is now your work.",
+      "Mistakes that you made them sure of: the owl, the crown, the helmet.",
+      "You printed what you had planted yourself: the rocket.",
+      "The collectors write in to say that the proof must be a fake. They remember yours so well.",
+    ].join(" ")
+  )
 }
 
 // Mabel meets Dev on Monday, Dev meets Len on Tuesday, and Len meets Otto on Wednesday.

@@ -1,7 +1,7 @@
 // What the collectors believe, and the only ways in which that can change.
 import ./collectors { Collector, Strength, by_collector, gives_way }
 import ./deal { Deal, Flourish, Meeting }
-import ./sticker { Detail, Feature, by_feature }
+import ./sticker { Detail, Feature, Sticker, by_feature }
 
 // How a memory got into somebody's head. The numbers index the game's exchanges and conversations.
 pub type Source = glimpse | mistake | question(Size) | conversation(Size)
@@ -23,6 +23,10 @@ pub data Exchange { day: Size, collector: Collector, question: Question, answer:
 // One collector told another a memory, on the evening of `day`. It may not have been believed.
 pub data Conversation { day: Size, speaker: Collector, listener: Collector, told: Memory }
 
+// A leading question made a collector sure of the mistake that they'd had from the start. That's a
+// secret until the envelope is opened, so it's kept apart from the question's `Exchange`.
+pub data Confirmation { day: Size, collector: Collector, detail: Detail }
+
 // What the player hears of a conversation: its topic, but not what was said.
 pub data Chat { day: Size, speaker: Collector, listener: Collector, topic: Feature }
 
@@ -36,6 +40,7 @@ pub type Game {
   pub readonly day: Size = 0,
   pub readonly exchanges: List<Exchange> = [],
   pub readonly conversations: List<Conversation> = [],
+  pub readonly confirmations: List<Confirmation> = [],
 }
   // The real sticker never changes, and nor does the record of what people first recalled.
   claim every method { identical(@deal, old @deal) }
@@ -216,6 +221,10 @@ pub fn Game.ask(edit self, collector: Collector, question: Question) -> Answer {
         source: :question(@exchanges.size),
       }
 
+      if before.is_mistake_confirmed_by(detail, @deal.sticker) {
+        @confirmations.push(Confirmation { day: @day, collector, detail })
+      }
+
       after = before.after_hearing(suggestion, collector)
       @minds[Int(collector)][Int(detail.feature)] = after
       @topics[Int(collector)] = detail.feature
@@ -296,6 +305,11 @@ fn Game.tell(edit self, speaker: Collector, listener: Collector, topic: Feature)
 
   // Somebody who has just been won over can't wait to tell the next person.
   if after.detail != before.detail { @topics[Int(listener)] = topic }
+}
+
+// Returns none unless the player made that collector sure of their own mistake about that feature.
+pub fn Game.confirmation(self, collector: Collector, feature: Feature) -> Confirmation? {
+  @confirmations.first_where(each => each.collector == collector and each.detail.feature == feature)
 }
 
 pub type Origin = glimpse | mistake | question(Size)
@@ -400,6 +414,11 @@ fn Memory.open_answer(self) -> Answer {
 
 fn Memory.vivid_answer(self, suggested: Detail) -> Answer {
   if @detail == suggested { :agreed(@detail, @flourish) } else { :corrected(@detail, @flourish) }
+}
+
+// A weak memory is still the one from childhood, so a false one is an original mistake.
+fn Memory.is_mistake_confirmed_by(self, suggested: Detail, real: Sticker) -> Bool {
+  @strength != :strong and @detail == suggested and not real.shows(@detail)
 }
 
 // A memory that gives way is replaced by what was heard. One that agrees with it, or stands up to

@@ -293,9 +293,8 @@ test "they also agree on late questions, and on details that pass through severa
 }
 
 test "they also agree when the player repeats what people were dealt" {
-  echo_chance = each(0.5, 1.0)
   var models = List<Model>()
-  for seed in 0..200 { models.push(play_both(seed, echo_chance)) }
+  for seed in 0..200 { models += [play_both(seed, 0.5), play_both(seed, 1.0)] }
 
   for day in 0..4 {
     expect models.any(model => model.confirmed_on.values().has(day))
