@@ -68,3 +68,29 @@ test "a mistake is confirmed only once, and printing it isn't printing what I pl
     ].join(" ")
   )
 }
+
+test "a question with \"what\" or \"which\" that names a detail is refused, at no cost" {
+  refusals: [Str; 4] = [
+    "Mabel, what was under the crown?",
+    "Otto, which was it, a fez?",
+    "Mabel, what was behind the walrus?",
+    "Mabel, what was the walrus wearing?",
+  ]
+
+  expect after(refusals[..1])
+    == [
+      `That names the crown, so it would be a leading question. Type "mabel crown" to suggest it,`,
+      "or ask without naming it. [Monday: 4 questions left today]",
+    ].join(" ")
+  expect after(refusals[..2])
+    == [
+      `That names the fez, so it would be a leading question. Type "otto fez" to suggest it,`,
+      "or ask without naming it. [Monday: 4 questions left today]",
+    ].join(" ")
+  expect after(refusals) == "One thing at a time, please. [Monday: 4 questions left today]"
+  expect after(refusals[..] + [real]) == after([real])
+
+  answer = after(refusals[..] + ["Mabel, what was it wearing?"])
+  expect answer.starts_with(`You: "What did it have on its head?"`)
+  expect answer.contains("something with a brim")
+}
