@@ -31,6 +31,11 @@ const filler_words = """
   """
 
 pub fn parse(line: Str) -> Command {
+  // A line that asks "what" or "which" is never put as a leading question.
+  claim if succeeds and result is :ask(_, :leading(_)) {
+    every word in split_words(line) { word != "what" and word != "which" }
+  }
+
   words = split_words(line)
   match words.map(word => word[..])[..] {
     [] => :nothing

@@ -1,3 +1,4 @@
+import random
 import ./fixtures { fox_deal, unwrapped }
 
 fn Session.text_after(edit self, line: Str) -> Text { @respond(line).lines.join("\n").trim() }
@@ -88,6 +89,39 @@ test "asking about the star of the sticker doesn't plant a border of stars" {
   _ = session.respond("Mabel, what was the star of the sticker?")
   expect session.text_after("file fox fez banjo canoe moon rope")
     .contains("You put nothing into anybody's head.")
+}
+
+test "a line that names a detail suggests it, unless it asks what or which" (seed: Int) {
+  var rng = random.new(seed), session = Session.new(fox_deal())
+  (collector, detail) = (Collector.all[rng.below(5)], Detail.all[rng.below(36)])
+  asked = each(0, 3, 15, 16)
+  for _ in 0..asked { _ = session.respond("len hat") }
+  if rng.chance(0.5) { _ = session.respond("file fox") }
+
+  asking_word = each("what", "WHAT", "What's", "what’s", "(which)", "Which?", "whether", "")
+  fillers = "was it the a behind under about with do you think".words().list()
+  var words = rng.sample(fillers, rng.below(6)) + [collector.first_name, detail.name, asking_word]
+  rng.shuffle(edit words)
+
+  before = copy session
+  text = unwrapped(session.respond(words.join(" ")))
+  if asked < 16 and asking_word is "whether" | "" {
+    latest = session.game.exchanges[asked]
+    expect (latest.collector, latest.question) == (collector, :leading(detail))
+    return
+  }
+
+  refusal: Text = if asked == 16 {
+    "There's no time to ask anybody."
+  } else {
+    [
+      "That names the {detail.name}, so it would be a leading question.",
+      "Type \"{collector.name} {detail.name}\" to suggest it, or ask without naming it.",
+    ].join(" ")
+  }
+
+  expect session == before
+  expect text == "{refusal} {unwrapped(session.respond(""))}"
 }
 
 test "the day's last question brings on the evening" {
