@@ -1,8 +1,6 @@
 # Notes
 
 ## Open questions about the spec
-- Is "what was behind the walrus?" a leading question? We say yes, since it names a detail, so it
-  can plant a walrus. The game could instead ask before it puts a doubtful question.
 - Should the player see the description before the envelope is opened? We say no. So "stars", typed
   at "Which backdrop?", fills in the border without a word, and the border is never asked for.
 
@@ -19,6 +17,7 @@
    what each collector saw best, their answers, and who met and talked about which feature.
 8. The ending says that I put nothing into anybody's head only if I planted nothing and confirmed no
    mistake.
+9. A line with "what" or "which" in it is never put as a leading question.
 
 ## Other rules that a player would notice
 - The editor's rumor is true in about one case in four.
@@ -48,6 +47,8 @@
 - A line with an unknown word is refused, and costs no question. So is a question with two
   collectors or two topics, or one that only points from a feature to something unnamed, as "what
   was under the hat?" does. In "what was the animal holding?", the animal isn't a second topic.
+- A line that's refused for naming a detail beside "what" or "which" leaves the draft alone. If
+  there's another reason to refuse it, such as that no time is left, the player is given that one.
 - A detail may be typed in the singular or the plural, except that "star", "heart" and "wave" are
   unknown words. An open question could mean something else by them.
 - A description needs all six features, and is filed as soon as it has them. Until then, naming

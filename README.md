@@ -17,6 +17,10 @@ chat. You file your description, see the real sticker, and learn what you put in
 | `file` or `file fox fez banjo canoe moon rope` | write your description, and open the envelope |
 | `quit` | leave it sealed |
 
+A question that names a detail is a leading one. If it also has the word "what" or "which", as
+`Mabel, what was under the crown?` does, it's refused at no cost. Type `mabel crown` to suggest the
+detail, or ask without naming it.
+
 Here is `mabel crown` in case 7. Until you asked, she had never thought of a crown.
 
     You:   "It was wearing a crown, wasn't it?"

@@ -48,7 +48,8 @@ pub fn help(edit page: Page) {
   page.item("  quit          ", "give up the story")
   page.paragraph("""
     You can ask in a sentence, as in "Len, what was it riding?" Any question that names a detail
-    is a leading one. A line that isn't understood costs nothing.
+    is a leading one, so it's refused if it also has the word "what" or "which". A line that's
+    refused or isn't understood costs nothing.
     """)
   page.paragraph("""
     A leading question may jog a weak memory, or replace it for good, and both sound the same. So

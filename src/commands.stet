@@ -6,6 +6,7 @@ import ./sticker { Detail, Feature }
 
 pub type Command =
   | ask(Collector, Question)
+  | doubtful(Collector, Detail)  // a question that names a detail, but may not mean to suggest it
   | file(List<Detail>)
   | details(List<Detail>)  // a line with only details on it, which fills in the description
   | notes
@@ -48,7 +49,12 @@ pub fn parse(line: Str) -> Command {
       found = find_keywords(words[1..])
       :file(found.one_detail_per_feature())
     }
-    else => find_keywords(words).command()
+    else => match find_keywords(words).command() {
+      // "What was under the crown?"
+      :ask(collector, :leading(detail)) if words.any(word => word is "what" | "which") =>
+        :doubtful(collector, detail)
+      command => command
+    }
   }
 }
 

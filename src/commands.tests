@@ -74,7 +74,12 @@ test "a sentence is leading only if it names a detail, and goes to the person na
     command is some(:ask(asked, :open(_))) and asked == collector
   }
 
-  expect parse(leading.join(" ")) == :ask(collector, :leading(detail))
+  expect parse(leading.join(" "))
+    == if leading.has("what") or leading.has("which") {
+      :doubtful(collector, detail)
+    } else {
+      :ask(collector, :leading(detail))
+    }
 }
 
 // Every piece of the word, and the word with one more letter.
@@ -107,12 +112,13 @@ test "a word suggests a detail only if it can mean nothing else" {
   // There's an owl in "bowler".
   words = near_spellings(detail.name).filter(word => (Detail.from_name(word) else detail) == detail)
   suggestive = words.filter(word => {
-    (parse("Mabel, what was the {word} of it?") catch _ { :nothing }) is :ask(_, :leading(_))
+    (parse("Mabel, was that the {word} of it?") catch _ { :nothing }) is :ask(_, :leading(_))
   })
 
   expect suggestive.sorted() == clear_spellings(detail).sorted()
   for word in suggestive {
     expect parse("mabel {word}") == :ask(:mabel, :leading(detail))
+    expect parse("Mabel, what was the {word} of it?") == :doubtful(:mabel, detail)
   }
 }
 
@@ -236,6 +242,8 @@ test "a description has at most one detail for each feature" {
   expect parse("file") == :file([])
   expect parse("file a fox in a fez") == :file([:fox, :fez])
   expect parse("the moon") == :details([:moon])
+  expect parse("file what, a fox?") == :file([:fox])
+  expect parse("what about the moon") == :details([:moon])
   expect parse("file fox cat") fails :several_topics
 }
 

@@ -68,7 +68,9 @@ fn twin_of(game: Game, questions: Questions, edit rng: random.Rng) -> Game {
 // right as far as it goes, but is never finished.
 fn lines_for(questions: Questions, real: Sticker, edit rng: random.Rng) -> List<Text> {
   var lines = List<Text>()
-  asides: List<Text> = ["", "notes", "people", "options", "help", "file", "len sombrero", "hat"]
+  asides: List<Text> = [
+    "", "notes", "people", "options", "help", "file", "len sombrero", "hat", "len, what fez?",
+  ]
   for (collector, question) in questions {
     lines += [typed(collector, question), asides[rng.below(asides.size)]]
   }

@@ -67,8 +67,13 @@ spec fn has_one_more(before: Game, after: Game, collector: Collector, question: 
 
 fn Session.obey(edit self, edit page: Page, command: Command) {
   match command {
-    :ask(_, _) if @questions_left_today() == 0 => page.paragraph("There's no time to ask anybody.")
+    :ask(_, _) | :doubtful(_, _) if @questions_left_today() == 0 =>
+      page.paragraph("There's no time to ask anybody.")
     :ask(collector, question) => @interview(edit page, collector, question)
+    :doubtful(collector, detail) => page.paragraph("""
+      That names the {detail.name}, so it would be a leading question.
+      Type "{collector.name} {detail.name}" to suggest it, or ask without naming it.
+      """)
     :file(details) => @add_to_draft(edit page, details)
     :details(details) if @phase is :filing(_) => @add_to_draft(edit page, details)
     :details(_) => page.paragraph(explanation(:no_collector))

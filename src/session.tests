@@ -124,6 +124,11 @@ test "a line that names a detail suggests it, unless it asks what or which" (see
   expect text == "{refusal} {unwrapped(session.respond(""))}"
 }
 
+test "help gives the rule about what and which" {
+  expect unwrapped(Session.new(fox_deal()).respond("help"))
+    .contains(`is a leading one, so it's refused if it also has the word "what" or "which".`)
+}
+
 test "the day's last question brings on the evening" {
   var session = Session.new(fox_deal())
   for _ in 0..3 { _ = session.respond("len hat") }
