@@ -94,3 +94,27 @@ test "a question with \"what\" or \"which\" that names a detail is refused, at n
   expect answer.starts_with(`You: "What did it have on its head?"`)
   expect answer.contains("something with a brim")
 }
+
+test "a detail for another feature is announced, and the draft is shown" {
+  lines: [Str; 4] = ["file fox fez banjo canoe", "stars", "rope", "moon"]
+  prompt =
+    "To change one, name another. [Which backdrop? rain, snow, moon, comet, mountains, pyramids]"
+  expect after(lines[..1])
+    .ends_with("So far: animal fox, hat fez, prop banjo, ride canoe. {prompt}")
+  expect after(lines[..2])
+    == [
+      "That doesn't name the backdrop, but it's now in your description.",
+      "BACKDROP You haven't asked.",
+      "So far: animal fox, hat fez, prop banjo, ride canoe, border stars. {prompt}",
+    ].join(" ")
+  expect after(lines).contains("BORDER Right, it was rope.")
+}
+
+test "an empty draft isn't shown" {
+  lines: [Str; 4] = ["file", "owl crown", "len hat", "file"]
+  expect after(lines[..1]).contains("You haven't asked. [Which animal?")
+  expect after(lines[..2]).starts_with(
+    "PROP You haven't asked. So far: animal owl, hat crown. To change one, name another. [Which prop?"
+  )
+  expect after(lines) == after(lines[..1])
+}
