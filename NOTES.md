@@ -1,8 +1,7 @@
 # Notes
 
 ## Open questions about the spec
-- Should the player see the description before the envelope is opened? We say no. So "stars", typed
-  at "Which backdrop?", fills in the border without a word, and the border is never asked for.
+None.
 
 ## Rules that must always hold
 1. An open question never plants a detail. It changes nothing in anybody's head.
@@ -53,4 +52,7 @@
   unknown words. An open question could mean something else by them.
 - A description needs all six features, and is filed as soon as it has them. Until then, naming
   another detail for a feature replaces the earlier one, and asking a question discards the draft.
+- A draft that isn't empty is shown just above every "Which" prompt, in the features' order. A line
+  typed there that gives details, but none for the feature asked about, is first told so. That
+  includes a line that begins with "file", and one that repeats what the draft already has.
 - Quitting, or the end of the input, ends the game without showing the sticker.

@@ -11,7 +11,7 @@ import ./page { Page }
 import ./sticker { Detail, Feature, Sticker }
 import ./voices
 
-// While filing, the player's draft lacks at least one feature.
+// While filing, the player's draft has one detail each for some of the features, in their order.
 type Phase = interviewing | filing(List<Detail>) | over
 
 pub type Session { game: Game, phase: Phase = :interviewing }
@@ -110,19 +110,31 @@ fn prompt(edit page: Page, phase: Phase, notes: Notes) {
       page.paragraph("[{day_name(notes.day)}: {left} left today]")
     }
     :filing(draft) => {
-      feature = Feature.all.first_where(each => not draft.any(detail => detail.feature == each))
-        else panic("a complete draft is filed at once")
+      feature = first_missing(draft)
       notebook.feature_notes(edit page, notes, feature)
+      if not draft.is_empty() { page.paragraph(draft_text(draft)) }
       page.paragraph("[Which {feature.name}? {briefing.choices(feature)}]")
     }
     :over => {}
   }
 }
 
+// The feature that the form asks for.
+fn first_missing(draft: [Detail]) -> Feature {
+  Feature.all.first_where(each => not draft.any(detail => detail.feature == each))
+    else panic("a complete draft is filed at once")
+}
+
+fn draft_text(draft: [Detail]) -> Text {
+  entries = draft.map(detail => "{detail.feature.name} {detail.name}")
+  "So far: {entries.join(", ")}. To change one, name another."
+}
+
 // Files the draft as soon as it has all six features.
 fn Session.add_to_draft(edit self, edit page: Page, details: [Detail]) {
-  var draft = if @phase is :filing(so_far) { copy so_far } else { List<Detail>() }
-  draft.extend(details)
+  earlier = if @phase is :filing(so_far) { copy so_far } else { List<Detail>() }
+  named = earlier + details
+  draft = Feature.all.filter_map(feature => named.last_where(detail => detail.feature == feature))
   if Sticker.of(draft) is some(filed) {
     envelope.open(edit page, @game, filed)
     @phase = :over
@@ -131,6 +143,11 @@ fn Session.add_to_draft(edit self, edit page: Page, details: [Detail]) {
 
   if @phase is :interviewing {
     page.paragraph("You start to write. To tear it up and carry on, ask another question.")
+  } else {
+    asked = first_missing(earlier)
+    if not details.is_empty() and not details.any(detail => detail.feature == asked) {
+      page.paragraph("That doesn't name the {asked.name}, but it's now in your description.")
+    }
   }
 
   @phase = :filing(draft)
