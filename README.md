@@ -21,6 +21,9 @@ A question that names a detail is a leading one. If it also has the word "what" 
 `Mabel, what was under the crown?` does, it's refused at no cost. Type `mabel crown` to suggest the
 detail, or ask without naming it.
 
+Until your description has all six features, each prompt shows it so far, and you can change a
+detail by naming another. It's filed as soon as it has all six.
+
 Here is `mabel crown` in case 7. Until you asked, she had never thought of a crown.
 
     You:   "It was wearing a crown, wasn't it?"
@@ -28,9 +31,12 @@ Here is `mabel crown` in case 7. Until you asked, she had never thought of a cro
            I can smell the bubble gum!"
 
 ## What's proved
-These proofs begin once a typed sentence has been read as a command. Reading it is only tested, and
-goes by key words, so an unusual sentence can be misread. One that names a detail is never open.
+All but the first of these proofs begin once a typed sentence has been read as a command. Reading it
+is otherwise only tested, and goes by key words, so an unusual sentence can be misread. One that
+names a detail is never open.
 
+- **A line with "what" or "which" in it is never put as a leading question.** Splitting the line
+  into words is only tested, and so is the wording of the refusal.
 - **An open question plants nothing.** It changes nobody's memory, or what they'll talk about. It
   gets the detail of a strong memory, the gist of a fair one, and otherwise nothing. The day's last
   question still brings on the evening's chats. Putting an answer into words is only tested.
@@ -42,7 +48,14 @@ goes by key words, so an unusual sentence can be misread. One that names a detai
   believed before. An unbroken chain of chats carried it from there, and runs forward in time: the
   question first, and then each chat in turn. Putting that into words in the ending, with its names
   and days, is only tested.
-- **That history is read from an honest record.** It holds just the questions that you asked, each
+- **You're only blamed for confirming a mistake that you really suggested,** to that collector, on
+  the day that's recorded. A question is recorded as confirming one just when it names what they've
+  had wrong from the start, and they weren't yet sure of it. The ending's line for it, and its list
+  of them, are only tested.
+- **You're cleared only if you planted nothing and confirmed no mistake.** Once a yes has changed
+  somebody's mind, or made them sure of a falsehood, the ending's test for clean hands fails for
+  good. That its words follow that test, and that a blameless player passes it, is only tested.
+- **All that is read from an honest record.** It holds just the questions that you asked, each
   with its day, and one chat each way for each pair that met in the evening. Who talks about what,
   and who is won over in a chat, is only tested.
 - **Nothing that you type changes the real sticker.** That the ending shows it is only tested.
@@ -56,12 +69,14 @@ goes by key words, so an unusual sentence can be misread. One that names a detai
   That the fourth brings on the next day is only tested.
 
 ## What's only tested
-Besides what's named above: the notebook, the pictures, the score, the odds of the rumor and the mix
-of memories in a case.
+Besides what's named above: the notebook, the draft, the pictures, the score, the odds of the rumor
+and the mix of memories in a case.
 - src/commands.tests builds sentences whose meaning is known. Each must be read as it was meant or
   be refused, and the plain ones must be understood.
 - src/model.tests plays drawn games against a plain model of the rules. It compares the replies,
-  each evening's news, and the ending's stories and score.
+  each evening's news, and the ending's stories, score and summing up.
+- src/draft.tests fills in drawn descriptions. Each prompt must show the whole draft, and just that
+  and the last line must be filed.
 - src/secrets.tests plays each drawn case beside a twin that has other secrets but gives the same
   answers. They must print the same text until the envelope is opened.
 - In src/balance.tests, scripted players check that careful leading beats asking only open

@@ -104,6 +104,10 @@ fn acquired_memory(game: Game, collector: Collector, feature: Feature) -> Text? 
 
 // Lists a detail once for each collector who believes it because of a question.
 fn planted_memories(game: Game) -> List<Detail> {
+  claim every collector: Collector, feature: Feature {
+    if game.memory(collector, feature).source is :question(_) { not result.is_empty() }
+  }
+
   Feature.all.flat_map(feature => {
     Collector.all
       .filter(collector => game.trail(collector, feature).origin is :question(_))
@@ -113,9 +117,20 @@ fn planted_memories(game: Game) -> List<Detail> {
 
 // Lists a detail once for each collector whom a question made sure of it.
 fn confirmed_mistakes(game: Game) -> List<Detail> {
+  claim every confirmed in game.confirmations { result.has(confirmed.detail) }
+
   Feature.all.flat_map(feature => {
     Collector.all.filter_map(collector => game.confirmation(collector, feature)?.detail)
   })
+}
+
+fn has_clean_hands(game: Game) -> Bool {
+  // The player is cleared only if no question planted a memory or confirmed a mistake.
+  claim if result {
+    every collector: Collector, feature: Feature { not game.is_players_doing(collector, feature) }
+  }
+
+  planted_memories(game).is_empty() and confirmed_mistakes(game).is_empty()
 }
 
 fn sum_up(edit page: Page, game: Game, filed: Sticker) {
@@ -124,10 +139,10 @@ fn sum_up(edit page: Page, game: Game, filed: Sticker) {
   planted = Set.of(memories).keys()
   inventions = planted.filter(detail => filed.shows(detail) and not game.deal.sticker.shows(detail))
   confirmed = Set.of(confirmed_mistakes(game)).keys()
-  has_clean_hands = planted.is_empty() and confirmed.is_empty()
+  is_cleared = has_clean_hands(game)
 
   page.heading("You got {right} of 6 right")
-  if has_clean_hands { page.line("You put nothing into anybody's head.") }
+  if is_cleared { page.line("You put nothing into anybody's head.") }
   if not planted.is_empty() {
     count = memories.size.with_noun("memory is", "memories are")
     page.item("", "What you put into their heads: {listed(planted)}. {count} now your work.")
@@ -141,7 +156,7 @@ fn sum_up(edit page: Page, game: Game, filed: Sticker) {
     page.item("", "You printed what you had planted yourself: {listed(inventions)}.")
   }
 
-  page.paragraph(last_word(right, has_clean_hands, not inventions.is_empty()))
+  page.paragraph(last_word(right, is_cleared, not inventions.is_empty()))
 }
 
 fn listed(details: [Detail]) -> Text { details.map(detail => "the {detail.name}").join(", ") }

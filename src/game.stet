@@ -53,8 +53,16 @@ pub type Game {
     }
   }
 
+  // What's held against the player is never forgotten.
+  claim every method {
+    every collector: Collector, feature: Feature {
+      if (old self).is_players_doing(collector, feature) { @is_players_doing(collector, feature) }
+    }
+  }
+
   // Only asking adds to the record of questions, and only an evening adds to that of chats.
   claim every method except [ask] { @exchanges == old @exchanges }
+  claim every method except [ask] { @confirmations == old @confirmations }
   claim every method except [pass_evening, tell] {
     @conversations == old @conversations and @day == old @day
   }
@@ -84,6 +92,25 @@ pub type Game {
     is_backed(chat.speaker, chat.told, chat.day, @deal, @exchanges, @conversations)
       and if chat.told.source is :conversation(earlier) { earlier < index }
   }
+
+  // The player really suggested each confirmed mistake, to that collector, on that day.
+  claim every confirmed in @confirmations { was_suggested(confirmed, @exchanges) }
+
+  // It's the one that they had from the start, and they're still sure of it.
+  claim every confirmed in @confirmations {
+    memory = @minds[Int(confirmed.collector)][Int(confirmed.detail.feature)]
+    confirmed.detail == @deal.recollection(confirmed.collector, confirmed.detail.feature).detail
+      and not @deal.sticker.shows(confirmed.detail)
+      and (memory.detail, memory.strength) == (confirmed.detail, :strong)
+  }
+
+spec fn was_suggested(confirmed: Confirmation, exchanges: [Exchange]) -> Bool {
+  any exchange in exchanges {
+    (exchange.day, exchange.collector) == (confirmed.day, confirmed.collector)
+      and exchange.question == :leading(confirmed.detail)
+      and exchange.answer is :agreed(_, _)
+  }
+}
 
 spec fn have_met(deal: Deal, day: Size, one: Collector, other: Collector) -> Bool {
   day < deal.evenings.size
@@ -129,6 +156,7 @@ pub fn Game.new(take deal: Deal) -> Game {
 
   // Nothing has happened yet.
   claim result.day == 0 and result.exchanges.is_empty() and result.conversations.is_empty()
+  claim result.confirmations.is_empty()
 
   minds = by_collector(owner => by_feature(feature => childhood_memory(deal, owner, feature)))
   topics = by_collector(owner => deal.witnesses[Int(owner)].best_seen)
@@ -209,6 +237,25 @@ pub fn Game.ask(edit self, collector: Collector, question: Question) -> Answer {
 
   // The record has exactly the questions that were asked.
   claim @exchanges == old @exchanges + [Exchange { day: @day, collector, question, answer: result }]
+
+  // It confirms a mistake just if it names what they've had wrong from the start, and they weren't
+  // yet sure of it.
+  claim if question is :leading(suggested)
+      and suggested == @deal.recollection(collector, suggested.feature).detail
+      and not @deal.sticker.shows(suggested)
+      and was.strength != :strong {
+    @confirmations
+      == old @confirmations + [Confirmation { day: @day, collector, detail: suggested }]
+  } else {
+    @confirmations == old @confirmations
+  }
+
+  // A yes that changed their mind, or made them surer of a falsehood, is always held against you.
+  claim if result is :agreed(detail, _) {
+    if detail != was.detail or (was.strength != :strong and not @deal.sticker.shows(detail)) {
+      @is_players_doing(collector, detail.feature)
+    }
+  }
 
   before = @memory(collector, question.feature())
   answer = match question {
@@ -309,7 +356,20 @@ fn Game.tell(edit self, speaker: Collector, listener: Collector, topic: Feature)
 
 // Returns none unless the player made that collector sure of their own mistake about that feature.
 pub fn Game.confirmation(self, collector: Collector, feature: Feature) -> Confirmation? {
+  claim if result is some(confirmed) {
+    (confirmed.collector, confirmed.detail.feature) == (collector, feature)
+      and was_suggested(confirmed, @exchanges)
+  }
+
   @confirmations.first_where(each => each.collector == collector and each.detail.feature == feature)
+}
+
+// Whether a question to that collector planted that memory, or confirmed it as a mistake.
+pub spec fn Game.is_players_doing(self, collector: Collector, feature: Feature) -> Bool {
+  memory = @memory(collector, feature)
+  (memory.source is :question(_) and memory.strength == :strong) or any each in @confirmations {
+    each.collector == collector and each.detail.feature == feature
+  }
 }
 
 pub type Origin = glimpse | mistake | question(Size)
@@ -337,6 +397,11 @@ pub fn Game.trail(self, collector: Collector, feature: Feature) -> Trail {
     recalled != detail and @exchanges[index].answer is :agreed(_, _)
   }
 
+  // A memory that a question planted is traced to that question.
+  claim if @memory(collector, feature).source is :question(index) {
+    result.origin == :question(index)
+  }
+
   // Conversations between people who really met carried that detail all the way to this collector.
   claim every step in result.route { have_met(@deal, step.day, step.speaker, step.listener) }
   claim every step in result.route { @conversations.has(step) and step.told.detail == detail }
@@ -355,6 +420,10 @@ pub fn Game.trail(self, collector: Collector, feature: Feature) -> Trail {
   var owner = collector, memory = @memory(collector, feature), route = List<Conversation>()
   loop {
     invariant memory.detail == detail
+    invariant if @memory(collector, feature).source is :question(_) {
+      memory == @memory(collector, feature)
+    }
+
     invariant is_backed(
       owner,
       memory,
