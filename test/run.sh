@@ -33,3 +33,12 @@ expect_text random 'The real number 114'
 { printf 'otto '; yes the | head -n 1000000 | tr '\n' ' '; echo hat; } > long
 "$PROGRAM" --case 7 < long > out
 expect_text out '[Monday: 3 questions left today]'
+
+{ printf 'Mabel, what was under '; yes the | head -n 1000000 | tr '\n' ' '; echo crown; } > long
+"$PROGRAM" --case 7 < long > out
+expect_text out 'That names the crown, so it would be a leading question.'
+
+# A draft may be changed any number of times.
+{ echo file; yes stars | head -n 200000; echo rope; } > long
+"$PROGRAM" --case 7 < long | tail -n 10 > out
+expect_text out 'So far: border rope. To change one, name another.'
