@@ -17,6 +17,9 @@ None.
 8. The ending says that I put nothing into anybody's head only if I planted nothing and confirmed no
    mistake.
 9. A line with "what" or "which" in it is never put as a leading question.
+10. I can only quote what that collector really said to me, and quoting changes nobody's memory.
+11. A printed quote is called real just when its little extra is on the real sticker.
+12. Until the envelope is opened, nothing about a quote gives away whether it's real.
 
 ## Other rules that a player would notice
 - The editor's rumor is true in about one case in four.
@@ -55,4 +58,19 @@ None.
 - A draft that isn't empty is shown just above every "Which" prompt, in the features' order. A line
   typed there that gives details, but none for the feature asked about, is first told so. That
   includes a line that begins with "file", and one that repeats what the draft already has.
+- A line that chooses or drops a quote begins with "quote" or "unquote". The rest may come in any
+  order, and has to name just one feature, with one collector for "quote" and none for "unquote".
+  Every word for a feature or a detail counts, so "on the hat" is the hat, "crown or fez" is the hat
+  too, and "the animal's hat" is two features.
+- The list of quotes is asked for by "quotes" or "quote" with no other word. Any other line that has
+  one of the three words gets `Try "quote mabel hat" or "unquote hat".`, even if it begins with
+  "file" or has an unknown word.
+- Choosing, dropping and listing quotes leave the draft alone, and quotes outlast a torn-up draft.
+  In the notes, and at a "Which" prompt, a feature's notes end with its "Quoting" line.
+- In the ending, a quoted feature's section ends by saying that the quote was cut, real or made up.
+  For a made-up one, it names the memory's first owner, and the day if a question planted it. A
+  mistake that the player confirmed still began as a mistake.
+- Every opened envelope gives the fee, with all four parts, as a paragraph just before the last.
+- If a made-up quote is printed, the last paragraph is chosen as if at most five features were
+  right. The score and the rest of the summing up take no notice of quotes.
 - Quitting, or the end of the input, ends the game without showing the sticker.
