@@ -1,4 +1,4 @@
-// Games that players reported, played in case 7 as they were typed.
+// Games that players reported, played as they were typed. Nearly all are in case 7.
 import ./deal { Deal }
 import ./fixtures { unwrapped }
 import ./session { Session }
@@ -6,8 +6,8 @@ import ./session { Session }
 const real = "file walrus stetson balloon broomstick pyramids rope"
 
 // Returns what the last line prints.
-fn after(lines: [Str]) -> Text {
-  var session = Session.new(Deal.new(7)), text = ""
+fn after(lines: [Str], case_number: Int = 7) -> Text {
+  var session = Session.new(Deal.new(case_number)), text = ""
   for line in lines {
     page = session.respond(line)
     expect page.lines.all(row => row.size <= 78)
@@ -117,4 +117,52 @@ test "an empty draft isn't shown" {
     "PROP You haven't asked. So far: animal owl, hat crown. To change one, name another. [Which prop?"
   )
   expect after(lines) == after(lines[..1])
+}
+
+test "quotes are listed in the features' order" {
+  lines: [Str; 4] = ["len fox", "iris fez", "quote Iris on the hat", "quote len animal"]
+  walrus = `Quoting Len on the walrus: "It wore a spotted bow tie."`
+  stetson = `Quoting Iris on the stetson: "It was two sizes too big."`
+  expect after(lines) == "{walrus} [Monday: 2 questions left today]"
+  expect after(lines[..] + ["quotes"]) == "{walrus} {stetson} [Monday: 2 questions left today]"
+}
+
+test "only a vivid reply can be quoted, and a refusal costs nothing" {
+  hint = `Try "quote mabel hat" or "unquote hat".`
+  var lines: List<Str> = ["len animal"]
+  expect after(lines).contains("Easy. A walrus.")
+  for (line, reply) in [
+    ("quote len animal", "Len has said nothing quotable about the animal."),
+    ("quote mabel crown", "Mabel has said nothing quotable about the hat."),
+    ("quote mabel", hint),
+    ("unquote", hint),
+    ("Mabel, quote the crown", hint),
+    ("quote", "No quotes yet."),
+  ] {
+    lines.push(line)
+    expect after(lines) == "{reply} [Monday: 3 questions left today]"
+  }
+}
+
+test "a quote replaces another for its feature, and is cut unless its detail is filed" {
+  lines: List<Str> = [
+    "mabel crown", "otto stetson", "quote mabel hat", "quote otto stetson", "quote dev hat",
+  ]
+  crown = `Quoting Otto on the crown: "It was on back to front."`
+  expect after(lines + ["quotes"]) == "{crown} [Monday: 2 questions left today]"
+}
+
+test "a quote outlasts the draft, and a false rumor still makes the cover" {
+  lines: List<Str> = ["mabel rope", "file owl fez", "quote mabel rope", "len hat", "quotes"]
+  rope = `Quoting Mabel on the rope: "It was green and orange."`
+  prompt = after(lines[..3], case_number: 2)
+  expect prompt.contains("So far: animal owl, hat fez.")
+    and not prompt.contains("That doesn't name")
+  expect after(lines, case_number: 2) == "{rope} [Monday: 2 questions left today]"
+}
+
+test "a quote can be chosen after the last question" {
+  lines: List<Str> = ["mabel umbrella"] + List.filled(15, "len hat"[..]) + ["quote mabel prop"]
+  umbrella = `Quoting Mabel on the umbrella: "It was held in a red mitten."`
+  expect after(lines).starts_with("{umbrella} ANIMAL") and after(lines).contains("[Which animal?")
 }

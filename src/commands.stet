@@ -9,6 +9,9 @@ pub type Command =
   | doubtful(Collector, Detail)  // a question that names a detail, but may not mean to suggest it
   | file(List<Detail>)
   | details(List<Detail>)  // a line with only details on it, which fills in the description
+  | quote(Collector, Feature)
+  | unquote(Feature)
+  | quotes
   | notes
   | people
   | options
@@ -23,6 +26,7 @@ pub type Confusion =
   | several_collectors
   | no_topic
   | several_topics
+  | unclear_quote
 
 const filler_words = """
   a about an and any anything are around ask at be behind by can could couldn did didn do does had
@@ -45,6 +49,8 @@ pub fn parse(line: Str) -> Command {
     ["options"] | ["list"] => :options
     ["help"] => :help
     ["quit"] | ["exit"] => :quit
+    ["quotes"] | ["quote"] => :quotes
+    _ if words.any(word => word is "quote" | "unquote" | "quotes") => quote_command(words)
     ["file", ..] => {
       found = find_keywords(words[1..])
       :file(found.one_detail_per_feature())
@@ -55,6 +61,26 @@ pub fn parse(line: Str) -> Command {
         :doubtful(collector, detail)
       command => command
     }
+  }
+}
+
+// Unlike a question, this takes each word for a feature as it stands, so "on the hat" is the hat.
+fn quote_command(words: [Text]) -> Command {
+  var collectors = List<Collector>(), features = List<Feature>()
+  for word in words[1..] {
+    if Collector.from_name(word) is some(collector) {
+      collectors.push_unique(collector)
+    } else if (detail_named(word)?.feature else feature_named(word)) is some(feature) {
+      features.push_unique(feature)
+    } else if not filler_words.words().has(word) {
+      fail Confusion.unclear_quote
+    }
+  }
+
+  match (words[0][..], collectors[..], features[..]) {
+    ("quote", [collector], [feature]) => :quote(collector, feature)
+    ("unquote", [], [feature]) => :unquote(feature)
+    else => fail Confusion.unclear_quote
   }
 }
 

@@ -247,6 +247,53 @@ test "a description has at most one detail for each feature" {
   expect parse("file fox cat") fails :several_topics
 }
 
+test "a quote is chosen or dropped by its feature, or by any of that feature's details" {
+  detail = each(Detail.all)
+  feature = detail.feature
+  topic = each(feature.name, detail.name)
+  for fillers in ["", "the", "about its", "on what was in the"] + places.map(each => "{each} the") {
+    expect parse("Quote Mabel {fillers} {topic}.") == :quote(:mabel, feature)
+    expect parse("quote {fillers} {topic} by Otto") == :quote(:otto, feature)
+    expect parse("UNQUOTE {fillers} {topic}, please") == :unquote(feature)
+  }
+}
+
+test "a quote's feature may be named twice, or by another word" {
+  expect parse("quote len hat crown") == :quote(:len, :hat)
+  expect parse("quote len on the crown or the fez") == :quote(:len, :hat)
+  expect parse("quote len on what it was riding") == :quote(:len, :ride)
+  expect parse("unquote the zigzag") == :unquote(:border)
+}
+
+test "one word lists the quotes" {
+  expect parse(each("quotes", "quote", " Quotes? ")) == :quotes
+}
+
+test "any other line about quotes is refused in the same way" {
+  line = each(
+    "quote mabel",
+    "quote hat",
+    "quote the",
+    "quote mabel otto hat",
+    "quote mabel hat border",
+    "quote mabel on the animal's hat",
+    "quote mabel sombrero hat",
+    "quote mabel quote hat",
+    "unquote",
+    "unquote mabel hat",
+    "unquote hat rope",
+    "quotes please",
+    "quotes hat",
+    "quotes mabel hat",
+    "please quote mabel hat",
+    "Mabel, quote the crown",
+    "sombrero unquote",
+    "notes quotes",
+    "file fox fez banjo canoe moon rope quote",
+  )
+  expect parse(line) fails :unclear_quote
+}
+
 test "any line is understood or refused" (line: Text) {
   _ = parse(line) catch _ {}
 }

@@ -8,13 +8,14 @@ import ./envelope
 import ./game { Chat, Game, Notes, Question }
 import ./notebook
 import ./page { Page }
+import ./quoting { Quotes, find_quote, quoting_line }
 import ./sticker { Detail, Feature, Sticker }
 import ./voices
 
 // While filing, the player's draft has one detail each for some of the features, in their order.
 type Phase = interviewing | filing(List<Detail>) | over
 
-pub type Session { game: Game, phase: Phase = :interviewing }
+pub type Session { game: Game, phase: Phase = :interviewing, quotes: Quotes = Quotes() }
   // Whatever the player types, the sticker in the envelope is the one that was dealt.
   claim every method { identical(@game.deal, old @game.deal) }
 
@@ -77,6 +78,12 @@ fn Session.obey(edit self, edit page: Page, command: Command) {
     :file(details) => @add_to_draft(edit page, details)
     :details(details) if @phase is :filing(_) => @add_to_draft(edit page, details)
     :details(_) => page.paragraph(explanation(:no_collector))
+    :quote(collector, feature) => @quote(edit page, collector, feature)
+    :unquote(feature) => {
+      @quotes.remove(feature)
+      page.paragraph("No quote for the {feature.name}.")
+    }
+    :quotes => list_quotes(edit page, @quotes)
     :notes => notebook.all_notes(edit page, @game.notes())
     :people => briefing.people(edit page, @game.deal.leads())
     :options => briefing.options(edit page)
@@ -97,6 +104,7 @@ fn explanation(confusion: Confusion) -> Text {
     :several_collectors => "You can only interview one person at a time."
     :no_topic => "About what? Add a feature, such as \"hat\", or a detail, such as \"crown\"."
     :several_topics => "One thing at a time, please."
+    :unclear_quote => `Try "quote mabel hat" or "unquote hat".`
   }
 }
 
@@ -151,6 +159,23 @@ fn Session.add_to_draft(edit self, edit page: Page, details: [Detail]) {
   }
 
   @phase = :filing(draft)
+}
+
+fn Session.quote(edit self, edit page: Page, collector: Collector, feature: Feature) {
+  quote = find_quote(@game.exchanges, collector, feature) else {
+    page.paragraph("{collector.first_name} has said nothing quotable about the {feature.name}.")
+    return
+  }
+
+  @quotes.choose(quote)
+  page.paragraph(quoting_line(quote))
+}
+
+fn list_quotes(edit page: Page, quotes: Quotes) {
+  chosen = quotes.all()
+  page.gap()
+  if chosen.is_empty() { page.line("No quotes yet.") }
+  for quote in chosen { page.item("", quoting_line(quote)) }
 }
 
 fn Session.interview(edit self, edit page: Page, collector: Collector, question: Question) {

@@ -191,3 +191,28 @@ test "any playthrough ends with the sticker that was dealt" (seed: Int, inputs: 
     expect verdict.contains("it was {Deal.new(seed).sticker.detail(feature).phrase}.")
   }
 }
+
+test "a line about quotes costs nothing and leaves the draft alone, at every prompt" {
+  var session = Session.new(fox_deal())
+  _ = session.respond("mabel crown")
+  for _ in 0..each(0, 2, 15) { _ = session.respond("len hat") }
+  _ = session.respond(each("", "file", "file owl"))
+
+  (game, phase) = (copy session.game, copy session.phase)
+  waiting = unwrapped(session.respond(""))
+  crown = `Quoting Mabel on the crown: "It had a price tag hanging off it."`
+  for (line, reply) in [
+    ("quotes", "No quotes yet."),
+    ("unquote hat", "No quote for the hat."),
+    ("quote mabel fez", crown),
+    ("quote len hat", "Len has said nothing quotable about the hat."),
+    ("unquote rope", "No quote for the border."),
+    ("file fez quote", `Try "quote mabel hat" or "unquote hat".`),
+    ("quote", crown),
+    ("unquote fez", "No quote for the hat."),
+    ("quotes", "No quotes yet."),
+  ] {
+    expect unwrapped(session.respond(line)) == "{reply} {waiting}"
+    expect session.game == game and session.phase == phase
+  }
+}
