@@ -150,6 +150,7 @@ test "a quote replaces another for its feature, and is cut unless its detail is 
   ]
   crown = `Quoting Otto on the crown: "It was on back to front."`
   expect after(lines + ["quotes"]) == "{crown} [Monday: 2 questions left today]"
+  expect after(lines + ["notes"]).contains("{crown} PROP")
 }
 
 test "a quote outlasts the draft, and a false rumor still makes the cover" {
@@ -165,4 +166,6 @@ test "a quote can be chosen after the last question" {
   lines: List<Str> = ["mabel umbrella"] + List.filled(15, "len hat"[..]) + ["quote mabel prop"]
   umbrella = `Quoting Mabel on the umbrella: "It was held in a red mitten."`
   expect after(lines).starts_with("{umbrella} ANIMAL") and after(lines).contains("[Which animal?")
+  expect after(lines + ["frog fez"])
+    .contains("{umbrella} So far: animal frog, hat fez. To change one, name another. [Which prop?")
 }

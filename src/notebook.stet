@@ -2,14 +2,15 @@
 import ./calendar { day_name }
 import ./game { Exchange, Notes }
 import ./page { Page }
+import ./quoting { Quotes, quoting_line }
 import ./sticker { Feature }
 import ./voices { flourish_text }
 
-pub fn all_notes(edit page: Page, notes: Notes) {
-  for feature in Feature.all { feature_notes(edit page, notes, feature) }
+pub fn all_notes(edit page: Page, notes: Notes, quotes: Quotes) {
+  for feature in Feature.all { feature_notes(edit page, notes, quotes, feature) }
 }
 
-pub fn feature_notes(edit page: Page, notes: Notes, feature: Feature) {
+pub fn feature_notes(edit page: Page, notes: Notes, quotes: Quotes, feature: Feature) {
   page.paragraph(feature.name.upper_ascii())
   if not notes.exchanges.any(exchange => exchange.question.feature() == feature) {
     page.line("  You haven't asked.")
@@ -30,6 +31,8 @@ pub fn feature_notes(edit page: Page, notes: Notes, feature: Feature) {
       }
     }
   }
+
+  if quotes.on(feature) is some(quote) { page.item("  ", quoting_line(quote)) }
 }
 
 fn summary(exchange: Exchange) -> Text {

@@ -64,15 +64,17 @@ fn twin_of(game: Game, questions: Questions, edit rng: random.Rng) -> Game {
   play(deal, questions)
 }
 
-// Follows each question with a line that costs nothing, and the last with all of them. The draft is
-// right as far as it goes, but is never finished.
+// Follows each question with a try at quoting the answer and a line that costs nothing, and the
+// last with all such lines. The draft is right as far as it goes, but is never finished.
 fn lines_for(questions: Questions, real: Sticker, edit rng: random.Rng) -> List<Text> {
   var lines = List<Text>()
   asides: List<Text> = [
     "", "notes", "people", "options", "help", "file", "len sombrero", "hat", "len, what fez?",
+    "quotes", "unquote hat", "quote dev hat", "quote iris rope", "quote len",
   ]
   for (collector, question) in questions {
-    lines += [typed(collector, question), asides[rng.below(asides.size)]]
+    asked = typed(collector, question)
+    lines += [asked, "quote {asked}", asides[rng.below(asides.size)]]
   }
 
   draft = rng.sample(Feature.all, 5).map(feature => "{real.detail(feature).name}")

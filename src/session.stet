@@ -33,7 +33,7 @@ pub fn Session.is_over(self) -> Bool { @phase is :over }
 pub fn Session.opening(self, case_number: Int) -> Page {
   var page = Page()
   briefing.opening(edit page, @game.deal.leads(), case_number)
-  prompt(edit page, @phase, @game.notes())
+  prompt(edit page, @phase, @game.notes(), @quotes)
   page
 }
 
@@ -55,7 +55,7 @@ pub fn Session.respond(edit self, line: Str) -> Page {
 
   var page = Page()
   @obey(edit page, commands.parse(line)) catch confusion { page.paragraph(explanation(confusion)) }
-  prompt(edit page, @phase, @game.notes())
+  prompt(edit page, @phase, @game.notes(), @quotes)
   page
 }
 
@@ -84,7 +84,7 @@ fn Session.obey(edit self, edit page: Page, command: Command) {
       page.paragraph("No quote for the {feature.name}.")
     }
     :quotes => list_quotes(edit page, @quotes)
-    :notes => notebook.all_notes(edit page, @game.notes())
+    :notes => notebook.all_notes(edit page, @game.notes(), @quotes)
     :people => briefing.people(edit page, @game.deal.leads())
     :options => briefing.options(edit page)
     :quit => {
@@ -110,7 +110,7 @@ fn explanation(confusion: Confusion) -> Text {
 
 fn Session.questions_left_today(self) -> Int { questions_per_day - @game.asked_today() }
 
-fn prompt(edit page: Page, phase: Phase, notes: Notes) {
+fn prompt(edit page: Page, phase: Phase, notes: Notes, quotes: Quotes) {
   match phase {
     :interviewing => {
       asked = notes.exchanges.count(exchange => exchange.day == notes.day)
@@ -119,7 +119,7 @@ fn prompt(edit page: Page, phase: Phase, notes: Notes) {
     }
     :filing(draft) => {
       feature = first_missing(draft)
-      notebook.feature_notes(edit page, notes, feature)
+      notebook.feature_notes(edit page, notes, quotes, feature)
       if not draft.is_empty() { page.paragraph(draft_text(draft)) }
       page.paragraph("[Which {feature.name}? {briefing.choices(feature)}]")
     }

@@ -212,7 +212,11 @@ test "a line about quotes costs nothing and leaves the draft alone, at every pro
     ("unquote fez", "No quote for the hat."),
     ("quotes", "No quotes yet."),
   ] {
-    expect unwrapped(session.respond(line)) == "{reply} {waiting}"
+    text = unwrapped(session.respond(line))
+
+    // The only prompt with a draft is the hat's, whose notes end with its quote.
+    quoted = if session.quotes.on(:hat) is none { "" } else { "{crown} " }
+    expect text == "{reply} {waiting.replace("So far", "{quoted}So far")}"
     expect session.game == game and session.phase == phase
   }
 }
