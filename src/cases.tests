@@ -125,6 +125,10 @@ test "quotes are listed in the features' order" {
   stetson = `Quoting Iris on the stetson: "It was two sizes too big."`
   expect after(lines) == "{walrus} [Monday: 2 questions left today]"
   expect after(lines[..] + ["quotes"]) == "{walrus} {stetson} [Monday: 2 questions left today]"
+
+  ending = after(lines[..] + [real])
+  expect ending.contains("- Len's quote was real. HAT")
+  expect ending.contains("- Iris's quote was real. PROP")
 }
 
 test "only a vivid reply can be quoted, and a refusal costs nothing" {
@@ -151,6 +155,35 @@ test "a quote replaces another for its feature, and is cut unless its detail is 
   crown = `Quoting Otto on the crown: "It was on back to front."`
   expect after(lines + ["quotes"]) == "{crown} [Monday: 2 questions left today]"
   expect after(lines + ["notes"]).contains("{crown} PROP")
+
+  cut = after(lines + [real])
+  expect cut.contains("- Otto's quote was cut, since you didn't file the crown. PROP")
+
+  printed = after(lines + ["file walrus crown balloon broomstick pyramids rope"])
+  expect printed.contains("- Otto's quote was made up. It began as Otto's mistake. PROP")
+}
+
+test "a planted quote is made up, even if its detail is true" {
+  text = after(["mabel rope", "quote mabel border", real])
+  expect text.contains(
+    "! Mabel's quote was made up. It began with your question to Mabel on Monday. == You got 6 of 6"
+  )
+}
+
+test "a quote is traced through the chats" {
+  text = after(
+    ["mabel banjo", "otto canoe"] + List.filled(6, "len hat"[..]) + [
+      "dev carrot",
+      "len broomstick",
+      "quote dev prop",
+      "quote len ride",
+      "file walrus stetson banjo broomstick pyramids rope",
+    ]
+  )
+  expect text.contains(
+    "! Dev's quote was made up. It began with your question to Mabel on Monday. RIDE"
+  )
+  expect text.contains("- Len's quote was real. BACKDROP")
 }
 
 test "a quote outlasts the draft, and a false rumor still makes the cover" {
@@ -160,6 +193,16 @@ test "a quote outlasts the draft, and a false rumor still makes the cover" {
   expect prompt.contains("So far: animal owl, hat fez.")
     and not prompt.contains("That doesn't name")
   expect after(lines, case_number: 2) == "{rope} [Monday: 2 questions left today]"
+
+  with_rope = "file owl fez banjo rocket mountains rope"
+  printed = after(lines + [with_rope], case_number: 2)
+  expect printed.contains("Mabel's quote was made up.")
+
+  cut = after(lines + ["file owl fez banjo rocket mountains hearts"], case_number: 2)
+  expect cut.contains("- Mabel's quote was cut, since you didn't file the rope. ==")
+
+  dropped = after(lines + ["unquote border", with_rope], case_number: 2)
+  expect not dropped.contains("quote was")
 }
 
 test "a quote can be chosen after the last question" {
@@ -168,4 +211,7 @@ test "a quote can be chosen after the last question" {
   expect after(lines).starts_with("{umbrella} ANIMAL") and after(lines).contains("[Which animal?")
   expect after(lines + ["frog fez"])
     .contains("{umbrella} So far: animal frog, hat fez. To change one, name another. [Which prop?")
+
+  ending = after(lines + ["frog fez", "umbrella canoe snow stars"])
+  expect ending.contains("- Mabel's quote was made up. It began as Mabel's mistake. RIDE")
 }

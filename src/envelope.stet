@@ -1,20 +1,28 @@
 // The ending: the real sticker, and where every false memory came from.
 import ./calendar { day_name }
 import ./collectors { Collector }
+import ./fee { Verdict, judge }
 import ./game { Confirmation, Game }
 import ./page { Page }
 import ./picture
+import ./quoting { Quote, Quotes }
 import ./sticker { Detail, Feature, Sticker }
 import ./voices { flourish_text }
 
-pub fn open(edit page: Page, game: Game, filed: Sticker) {
+pub fn open(edit page: Page, game: Game, filed: Sticker, quotes: Quotes) {
   page.heading("The envelope is opened")
   page.gap()
   page.line(side_by_side("What you filed", "The real number 114"))
   real_rows = picture.draw(game.deal.sticker)
   for index, row in picture.draw(filed) { page.line(side_by_side(row, real_rows[index])) }
 
-  for feature in Feature.all { explain_feature(edit page, game, filed.detail(feature)) }
+  for feature in Feature.all {
+    explain_feature(edit page, game, filed.detail(feature))
+    if quotes.on(feature) is some(quote) {
+      explain_quote(edit page, quote, judge(quote, game, filed))
+    }
+  }
+
   sum_up(edit page, game, filed)
 }
 
@@ -42,6 +50,19 @@ fn explain_feature(edit page: Page, game: Game, filed: Detail) {
       page.item(if is_players_doing { "        ! " } else { "        - " }, text)
     }
   }
+}
+
+fn explain_quote(edit page: Page, quote: Quote, verdict: Verdict) {
+  outcome: Text = match verdict {
+    :cut => "cut, since you didn't file the {quote.detail.name}."
+    :real => "real."
+    :mistaken(first) => "made up. It began as {first.first_name}'s mistake."
+    :planted(first, day) =>
+      "made up. It began with your question to {first.first_name} on {day_name(day)}."
+  }
+
+  mark = if verdict is :planted(_, _) { "        ! " } else { "        - " }
+  page.item(mark, "{quote.collector.first_name}'s quote was {outcome}")
 }
 
 table mistake_source(collector: Collector) -> Str {

@@ -6,7 +6,7 @@ import ./game { Question }
 
 fn ending(game: Game, filed: Sticker) -> Text {
   var page = Page()
-  open(edit page, game, filed)
+  open(edit page, game, filed, Quotes())
   expect page.lines.all(line => line.size <= 78)
   unwrapped(page)
 }
@@ -132,7 +132,7 @@ test "the last word depends on the score, and on what was planted" {
 test "the real sticker is drawn on the right, and the description on the left" {
   var page = Page()
   filed = Sticker.of([:owl, :crown, :carrot, :rocket, :snow, :stars]) else panic("it has all six")
-  open(edit page, Game.new(fox_deal()), filed)
+  open(edit page, Game.new(fox_deal()), filed, Quotes())
 
   top = page.lines.find_where(line => line.starts_with("What you filed")) else panic("no caption")
   rows = page.lines[top + 1..][..16]

@@ -27,6 +27,8 @@ type Model {
   beliefs: Map<(Collector, Feature), Belief> = Map(),
   topics: Map<Collector, Feature> = Map(),
   confirmed_on: Map<(Collector, Feature), Size> = Map(),
+  vivid_replies: Map<(Collector, Feature), Belief> = Map(),  // as each was when last given
+  quotes: Map<Feature, (Collector, Belief)> = Map(),
   day: Size = 0,
 }
 
@@ -101,10 +103,20 @@ fn Model.answer(edit self, collector: Collector, question: Question) -> Answer {
       @topics[collector] = detail.feature
 
       held = @belief(collector, detail.feature)
+      @vivid_replies[(collector, detail.feature)] = held
       if held.detail == detail { return :agreed(detail, held.flourish) }
       :corrected(held.detail, held.flourish)
     }
   }
+}
+
+// Returns what the player is told.
+fn Model.quote(edit self, collector: Collector, feature: Feature) -> Text {
+  name = collector.first_name
+  said = @vivid_replies.get((collector, feature))
+    else return "{name} has said nothing quotable about the {feature.name}."
+  @quotes[feature] = (collector, said)
+  "Quoting {name} on the {said.detail.name}: \"{flourish_text(feature, said.flourish)}.\""
 }
 
 fn Model.chat(edit self, speaker: Collector, listener: Collector, topic: Feature) {
@@ -169,6 +181,21 @@ fn Model.story(self, collector: Collector, feature: Feature) -> Text? {
   "{story} Until then, {name} had it right."
 }
 
+fn Model.quote_story(self, filed: Detail) -> Text? {
+  (collector, said) = try @quotes.get(filed.feature)
+  opening = "{collector.first_name}'s quote was"
+  if said.detail != filed {
+    return "- {opening} cut, since you didn't file the {said.detail.name}."
+  }
+
+  match said.beginning {
+    :seen => "- {opening} real."
+    :mistaken(first) => "- {opening} made up. It began as {first.first_name}'s mistake."
+    :suggested(first, day) =>
+      "! {opening} made up. It began with your question to {first.first_name} on {weekdays[day]}."
+  }
+}
+
 // What the ending says of one feature.
 fn Model.account(self, filed: Detail) -> Text {
   feature = filed.feature
@@ -194,7 +221,9 @@ fn Model.account(self, filed: Detail) -> Text {
   }
 
   in_turn = Collector.all.sorted_by(each => @belief(each, feature).tellers.size)
-  (parts + in_turn.filter_map(each => @story(each, feature))).join(" ")
+  parts += in_turn.filter_map(each => @story(each, feature))
+  if @quote_story(filed) is some(story) { parts.push(story) }
+  parts.join(" ")
 }
 
 fn listed(details: [Detail]) -> Text { details.map(detail => "the {detail.name}").join(", ") }
@@ -243,8 +272,30 @@ table last_paragraph(printed_a_plant: Bool, right: Int, is_cleared: Bool) -> Str
   _    | _     | false => "The article is perfect. But somebody is going to treasure a memory that you made."
 }
 
+// Usually quotes somebody on what they've been asked about, and otherwise anybody, or drops a
+// quote.
+fn quote_on_both(
+  edit session: Session,
+  edit model: Model,
+  asked: [(Collector, Question)],
+  edit rng: random.Rng,
+) {
+  (asked_of, question) = asked[rng.below(asked.size)]
+  collector = if rng.chance(0.8) { asked_of } else { Collector.all[rng.below(5)] }
+  feature = question.feature()
+  topic = if rng.chance(0.5) { feature.name } else { feature.random_detail(edit rng).name }
+  if rng.chance(0.1) {
+    _ = model.quotes.swap_remove(feature)
+    text = unwrapped(session.respond("unquote {topic}"))
+    expect text.starts_with("No quote for the {feature.name}. ")
+  } else {
+    text = unwrapped(session.respond("quote {collector.name} {topic}"))
+    expect text.starts_with("{model.quote(collector, feature)} ")
+  }
+}
+
 // Plays one game on both, and returns the model as it stood at the end.
-fn play_both(seed: Int, echo_chance: F64 = 0.0) -> Model {
+fn play_both(seed: Int, echo_chance: F64 = 0.0, quote_chance: F64 = 0.0) -> Model {
   var rng = random.new(seed)
   deal = Deal.new(rng.below(1_000_000))
   var session = Session.new(deal), model = Model.new(deal)
@@ -264,6 +315,10 @@ fn play_both(seed: Int, echo_chance: F64 = 0.0) -> Model {
       )
     } else {
       expect text.starts_with("{heard} == Thursday evening =")
+    }
+
+    if quote_chance > 0.0 and rng.chance(quote_chance) {
+      quote_on_both(edit session, edit model, questions[..=index], edit rng)
     }
   }
 
@@ -301,4 +356,21 @@ test "they also agree when the player repeats what people were dealt" {
   }
 
   expect models.any(model => model.confirmed_on.size >= 3)
+}
+
+test "they also agree when the player quotes people" (seed: Int) {
+  _ = play_both(seed, each(0.0, 0.7), quote_chance: 0.8)
+}
+
+test "they also agree on late quotes, and on quotes of what was passed around" {
+  var quoted = List<Belief>()
+  for seed in 0..600 {
+    quoted += play_both(seed, 0.3, quote_chance: 1.0).quotes.values().map(each => each.1)
+  }
+
+  expect quoted.any(each => each.beginning is :suggested(_, 3))
+  passed_on = quoted.filter(each => not each.tellers.is_empty())
+  expect passed_on.any(each => each.beginning is :seen)
+  expect passed_on.any(each => each.beginning is :mistaken(_))
+  expect passed_on.any(each => each.beginning is :suggested(_, _))
 }

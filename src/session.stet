@@ -144,7 +144,7 @@ fn Session.add_to_draft(edit self, edit page: Page, details: [Detail]) {
   named = earlier + details
   draft = Feature.all.filter_map(feature => named.last_where(detail => detail.feature == feature))
   if Sticker.of(draft) is some(filed) {
-    envelope.open(edit page, @game, filed)
+    envelope.open(edit page, @game, filed, @quotes)
     @phase = :over
     return
   }
