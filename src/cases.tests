@@ -30,6 +30,7 @@ test "the ending blames me for making Mabel sure of her mistake" {
   expect text.ends_with(
     [
       "= Mistakes that you made them sure of: the umbrella.",
+      "Your fee: description 60, real quotes 0, made-up quotes 0, cover 0. That makes 60 pounds.",
       "The article is perfect. But somebody is going to treasure a memory that you made.",
     ].join(" ")
   )
@@ -64,6 +65,7 @@ test "a mistake is confirmed only once, and printing it isn't printing what I pl
   expect text.ends_with(
     [
       "= Mistakes that you made them sure of: the rocket, the chains.",
+      "Your fee: description 50, real quotes 0, made-up quotes 0, cover 0. That makes 50 pounds.",
       "The magazine runs a small correction. Nobody can run one in the collectors' heads.",
     ].join(" ")
   )
@@ -119,7 +121,7 @@ test "an empty draft isn't shown" {
   expect after(lines) == after(lines[..1])
 }
 
-test "quotes are listed in the features' order" {
+test "real quotes are listed in the features' order, and earn a fee and the cover" {
   lines: [Str; 4] = ["len fox", "iris fez", "quote Iris on the hat", "quote len animal"]
   walrus = `Quoting Len on the walrus: "It wore a spotted bow tie."`
   stetson = `Quoting Iris on the stetson: "It was two sizes too big."`
@@ -129,6 +131,13 @@ test "quotes are listed in the features' order" {
   ending = after(lines[..] + [real])
   expect ending.contains("- Len's quote was real. HAT")
   expect ending.contains("- Iris's quote was real. PROP")
+  expect ending.contains(
+    [
+      "= You put nothing into anybody's head.",
+      "Your fee: description 60, real quotes 10, made-up quotes 0, cover 30. That makes 100 pounds.",
+      "Your editor frames the article.",
+    ].join(" ")
+  )
 }
 
 test "only a vivid reply can be quoted, and a refusal costs nothing" {
@@ -146,6 +155,13 @@ test "only a vivid reply can be quoted, and a refusal costs nothing" {
     lines.push(line)
     expect after(lines) == "{reply} [Monday: 3 questions left today]"
   }
+
+  expect after(lines + [real]).contains(
+    [
+      "= You put nothing into anybody's head.",
+      "Your fee: description 60, real quotes 0, made-up quotes 0, cover 0. That makes 60 pounds.",
+    ].join(" ")
+  )
 }
 
 test "a quote replaces another for its feature, and is cut unless its detail is filed" {
@@ -158,9 +174,11 @@ test "a quote replaces another for its feature, and is cut unless its detail is 
 
   cut = after(lines + [real])
   expect cut.contains("- Otto's quote was cut, since you didn't file the crown. PROP")
+  expect cut.contains("That makes 60 pounds. The article is perfect.")
 
   printed = after(lines + ["file walrus crown balloon broomstick pyramids rope"])
   expect printed.contains("- Otto's quote was made up. It began as Otto's mistake. PROP")
+  expect printed.contains("That makes 40 pounds.")
 }
 
 test "a planted quote is made up, even if its detail is true" {
@@ -168,6 +186,13 @@ test "a planted quote is made up, even if its detail is true" {
   expect text.contains(
     "! Mabel's quote was made up. It began with your question to Mabel on Monday. == You got 6 of 6"
   )
+  expect text.ends_with(
+    [
+      "Your fee: description 60, real quotes 0, made-up quotes -10, cover 0. That makes 50 pounds.",
+      "The magazine runs a small correction. Nobody can run one in the collectors' heads.",
+    ].join(" ")
+  )
+  expect not text.contains("You printed what you had planted yourself")
 }
 
 test "a quote is traced through the chats" {
@@ -184,6 +209,9 @@ test "a quote is traced through the chats" {
     "! Dev's quote was made up. It began with your question to Mabel on Monday. RIDE"
   )
   expect text.contains("- Len's quote was real. BACKDROP")
+  expect text.contains(
+    "Your fee: description 50, real quotes 5, made-up quotes -10, cover 0. That makes 45 pounds."
+  )
 }
 
 test "a quote outlasts the draft, and a false rumor still makes the cover" {
@@ -197,15 +225,19 @@ test "a quote outlasts the draft, and a false rumor still makes the cover" {
   with_rope = "file owl fez banjo rocket mountains rope"
   printed = after(lines + [with_rope], case_number: 2)
   expect printed.contains("Mabel's quote was made up.")
+  expect printed.contains(
+    "Your fee: description 50, real quotes 0, made-up quotes -10, cover 30. That makes 70 pounds."
+  )
 
   cut = after(lines + ["file owl fez banjo rocket mountains hearts"], case_number: 2)
   expect cut.contains("- Mabel's quote was cut, since you didn't file the rope. ==")
+  expect cut.contains("That makes 60 pounds.")
 
   dropped = after(lines + ["unquote border", with_rope], case_number: 2)
-  expect not dropped.contains("quote was")
+  expect not dropped.contains("quote was") and dropped.contains("That makes 50 pounds.")
 }
 
-test "a quote can be chosen after the last question" {
+test "a quote can be chosen after the last question, and the fee is never below 0" {
   lines: List<Str> = ["mabel umbrella"] + List.filled(15, "len hat"[..]) + ["quote mabel prop"]
   umbrella = `Quoting Mabel on the umbrella: "It was held in a red mitten."`
   expect after(lines).starts_with("{umbrella} ANIMAL") and after(lines).contains("[Which animal?")
@@ -214,4 +246,7 @@ test "a quote can be chosen after the last question" {
 
   ending = after(lines + ["frog fez", "umbrella canoe snow stars"])
   expect ending.contains("- Mabel's quote was made up. It began as Mabel's mistake. RIDE")
+  expect ending.contains(
+    "Your fee: description 0, real quotes 0, made-up quotes -10, cover 0. That makes 0 pounds."
+  )
 }

@@ -1,7 +1,7 @@
 // The ending: the real sticker, and where every false memory came from.
 import ./calendar { day_name }
 import ./collectors { Collector }
-import ./fee { Verdict, judge }
+import ./fee { Article, Fee, Verdict, assess, judge }
 import ./game { Confirmation, Game }
 import ./page { Page }
 import ./picture
@@ -23,7 +23,7 @@ pub fn open(edit page: Page, game: Game, filed: Sticker, quotes: Quotes) {
     }
   }
 
-  sum_up(edit page, game, filed)
+  sum_up(edit page, game, filed, assess(game, filed, quotes))
 }
 
 fn side_by_side(left: Str, right: Str) -> Text { "{left.pad_end(picture.width)}      {right}" }
@@ -154,15 +154,14 @@ fn has_clean_hands(game: Game) -> Bool {
   planted_memories(game).is_empty() and confirmed_mistakes(game).is_empty()
 }
 
-fn sum_up(edit page: Page, game: Game, filed: Sticker) {
-  right = Feature.all.count(feature => game.deal.sticker.shows(filed.detail(feature)))
+fn sum_up(edit page: Page, game: Game, filed: Sticker, article: Article) {
   memories = planted_memories(game)
   planted = Set.of(memories).keys()
   inventions = planted.filter(detail => filed.shows(detail) and not game.deal.sticker.shows(detail))
   confirmed = Set.of(confirmed_mistakes(game)).keys()
   is_cleared = has_clean_hands(game)
 
-  page.heading("You got {right} of 6 right")
+  page.heading("You got {article.right} of 6 right")
   if is_cleared { page.line("You put nothing into anybody's head.") }
   if not planted.is_empty() {
     count = memories.size.with_noun("memory is", "memories are")
@@ -177,7 +176,18 @@ fn sum_up(edit page: Page, game: Game, filed: Sticker) {
     page.item("", "You printed what you had planted yourself: {listed(inventions)}.")
   }
 
-  page.paragraph(last_word(right, is_cleared, not inventions.is_empty()))
+  page.paragraph(fee_text(article.fee()))
+
+  // An article with a made-up quote in it isn't perfect.
+  merit = if article.made_up_quotes > 0 { min(article.right, 5) } else { article.right }
+  page.paragraph(last_word(merit, is_cleared, not inventions.is_empty()))
+}
+
+fn fee_text(pay: Fee) -> Text {
+  """
+    Your fee: description {pay.description}, real quotes {pay.real_quotes},
+    made-up quotes {pay.made_up_quotes}, cover {pay.cover}. That makes {pay.total()} pounds.
+    """
 }
 
 fn listed(details: [Detail]) -> Text { details.map(detail => "the {detail.name}").join(", ") }

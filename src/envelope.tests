@@ -3,6 +3,7 @@ import ./collectors { Strength }
 import ./deal { Deal, Meeting }
 import ./fixtures { drawn_questions, fox_deal, fox_sticker, unwrapped, with_echoes }
 import ./game { Question }
+import ./quoting { find_quote }
 
 fn ending(game: Game, filed: Sticker) -> Text {
   var page = Page()
@@ -48,7 +49,13 @@ test "a mistake that the player confirmed is still its owner's, and isn't plante
   expect text.contains("- Mabel was wrong from the start, with a crown from her grandmother's")
   expect text.contains("- Dev caught the crown from Mabel on Monday evening. It began as Mabel's")
   expect text.contains("cookie tin. ! You made Mabel sure of the crown on Monday. - Dev caught")
-  expect text.contains("= Mistakes that you made them sure of: the crown. The article is perfect.")
+  expect text.contains(
+    [
+      "= Mistakes that you made them sure of: the crown.",
+      "Your fee: description 60, real quotes 0, made-up quotes 0, cover 0. That makes 60 pounds.",
+      "The article is perfect.",
+    ].join(" ")
+  )
 }
 
 test "confirmed mistakes are listed once each, by feature and then by collector" {
@@ -69,6 +76,7 @@ test "confirmed mistakes are listed once each, by feature and then by collector"
       "= What you put into their heads: the rocket. 1 memory is now your work.",
       "Mistakes that you made them sure of: the owl, the crown, the helmet.",
       "You printed what you had planted yourself: the rocket.",
+      "Your fee: description 40, real quotes 0, made-up quotes 0, cover 0. That makes 40 pounds.",
       "The collectors write in to say that the proof must be a fake. They remember yours so well.",
     ].join(" ")
   )
@@ -197,4 +205,20 @@ test "I'm cleared only if no yes that I got changed a mind or hardened a falseho
   text = ending(game, game.deal.sticker)
   expect text.contains("You put nothing") == not did_harm
   expect text.contains("it's all their own") == not did_harm
+}
+
+test "a quote on the rumor's feature earns the cover only if it has the rumored detail" {
+  var game = Game.new(fox_deal([(:iris, :fez, :strong)])), quotes = Quotes(), page = Page()
+  (collector, hat, cover) = each(
+    (Collector.mabel, Detail.crown, 30),
+    (Collector.mabel, Detail.fez, 0),
+    (Collector.iris, Detail.crown, 0),
+    (Collector.iris, Detail.fez, 0),
+  )
+
+  _ = game.ask(collector, :leading(:crown))
+  quotes.choose(find_quote(game.exchanges, collector, :hat) else panic("the reply was vivid"))
+  filed = Sticker.of([:fox, hat, :banjo, :canoe, :moon, :rope]) else panic("it has all six")
+  open(edit page, game, filed, quotes)
+  expect unwrapped(page).contains(", cover {cover}. ")
 }

@@ -1,6 +1,6 @@
 // Plays drawn games against a plain model of NOTES.md's rules. The game works out a memory's story
 // afterward, from its record. The model keeps no record: each belief carries its story along.
-// It must stay apart from game.stet and envelope.stet, or one slip would change both.
+// It must stay apart from game.stet, fee.stet and envelope.stet, or one slip would change both.
 import random
 import ./collectors { Collector, Strength }
 import ./deal { Deal, Flourish }
@@ -228,6 +228,20 @@ fn Model.account(self, filed: Detail) -> Text {
 
 fn listed(details: [Detail]) -> Text { details.map(detail => "the {detail.name}").join(", ") }
 
+// Returns the sentences about the fee, and whether a made-up quote was printed.
+fn Model.pay(self, filed: [Detail], right: Int) -> (Text, Bool) {
+  var earned = 0, lost = 0, cover = 0
+  for _, (_, said) in @quotes {
+    if not filed.has(said.detail) { continue }
+    if said.beginning is :seen { earned += 5 } else { lost -= 10 }
+    if said.detail == @deal.rumor { cover = 30 }
+  }
+
+  sum = 10 * right + earned + lost + cover
+  parts = "description {10 * right}, real quotes {earned}, made-up quotes {lost}, cover {cover}"
+  ("Your fee: {parts}. That makes {if sum < 0 { 0 } else { sum }} pounds.", lost < 0)
+}
+
 // What the ending says of the player, after the score.
 fn Model.reckoning(self, filed: [Detail], right: Int) -> Text {
   var planted = List<Detail>(), confirmed = List<Detail>(), count = 0
@@ -260,7 +274,9 @@ fn Model.reckoning(self, filed: [Detail], right: Int) -> Text {
     parts.push("You printed what you had planted yourself: {listed(printed)}.")
   }
 
-  "{parts.join(" ")} {last_paragraph(printed.size > 0, right, is_cleared)}"
+  (fee, is_flawed) = @pay(filed, right)
+  counted = if is_flawed and right == 6 { 5 } else { right }
+  "{parts.join(" ")} {fee} {last_paragraph(printed.size > 0, counted, is_cleared)}"
 }
 
 table last_paragraph(printed_a_plant: Bool, right: Int, is_cleared: Bool) -> Str {
