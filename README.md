@@ -4,6 +4,7 @@ A game for the terminal. Five old collectors once glimpsed sticker number 114, a
 questions, over four days, to find out what was on it. Open questions get thin answers. Leading
 ones get vivid answers, and can overwrite a weak memory, which then spreads when the collectors
 chat. You file your description, see the real sticker, and learn what you put into their heads.
+The magazine pays for what you got right, and for quotes.
 
     stet build
     tmp/main             # a random case
@@ -13,6 +14,9 @@ chat. You file your description, see the real sticker, and learn what you put in
 |-|-|
 | `otto hat` or `Otto, what was it wearing?` | ask an open question |
 | `mabel crown` or `Mabel, wasn't it a crown?` | ask a leading question |
+| `quote mabel hat` or `quote Mabel on the crown` | choose her vivid reply about the hat for the article |
+| `unquote hat` | drop the quote for the hat |
+| `quotes` or `quote` | list your quotes |
 | `notes`, `people`, `options`, `help` | look something up, at no cost |
 | `file` or `file fox fez banjo canoe moon rope` | write your description, and open the envelope |
 | `quit` | leave it sealed |
@@ -29,6 +33,28 @@ Here is `mabel crown` in case 7. Until you asked, she had never thought of a cro
     You:   "It was wearing a crown, wasn't it?"
     Mabel: "A crown, yes! Oh, you clever thing. It had a price tag hanging off it.
            I can smell the bubble gum!"
+
+## Quotes and the fee
+A quote is the detail and the little extra of a vivid reply that you were given, whether yes or no.
+The article has at most one for each feature, so choosing another replaces it. The commands cost no
+question, and work at every prompt, even after the last question. But you must choose your quotes
+before the description is complete.
+
+    Quoting Mabel on the crown: "It had a price tag hanging off it."
+
+A quote is cut if you file a different detail for its feature, and otherwise it's printed. A printed
+quote is real if the memory goes back to somebody's real glimpse, directly or through chats. Any
+other is made up, even if its detail happens to be true.
+
+| For | Pounds |
+|-|-:|
+| each right feature | 10 |
+| each real quote | 5 |
+| each made-up quote | -10 |
+| a cut quote | 0 |
+| the cover, which you get if a printed quote has the rumored detail, true or not | 30 |
+
+The total is never below 0.
 
 ## What's proved
 All but the first of these proofs begin once a typed sentence has been read as a command. Reading it

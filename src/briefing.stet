@@ -1,6 +1,7 @@
 // The screens that explain the job.
 import ./collectors { Collector }
 import ./deal { Leads }
+import ./fee
 import ./page { Page }
 import ./sticker { Feature }
 import ./voices
@@ -20,6 +21,13 @@ pub fn opening(edit page: Page, leads: Leads, case_number: Int) {
   options(edit page)
   page.gap()
   question_help(edit page)
+  page.item(
+    "  quote         ",
+    """
+      print a vivid reply, as in "quote mabel hat". A quote with the rumored detail gets the cover,
+      which pays {fee.pounds_for_cover} pounds
+      """,
+  )
   page.item("  file          ", "write your description, and see the real sticker")
   page.item("  help          ", "the other commands, and some advice")
 }
@@ -41,6 +49,9 @@ pub fn choices(feature: Feature) -> Text { feature.details().map(detail => detai
 pub fn help(edit page: Page) {
   page.gap()
   question_help(edit page)
+  page.item("  quote         ", "print a vivid reply, as in \"quote mabel hat\"")
+  page.item("  unquote hat   ", "drop the quote for a feature")
+  page.item("  quotes        ", "the quotes that you've chosen")
   page.item("  file          ", "write your description, or start it with \"file fox fez\"")
   page.item("  notes         ", "all that you've heard so far")
   page.item("  people        ", "who the collectors are")
@@ -59,6 +70,17 @@ pub fn help(edit page: Page) {
   page.paragraph("""
     Listen for the little extras in a vivid reply. If two people give the same one, either it's
     real or it has been passed around.
+    """)
+  page.paragraph("""
+    You can print one quote for each feature. Choose your quotes before the description is complete,
+    since it's filed at once. A quote is cut, and counts for nothing, if you file a different detail.
+    """)
+  page.paragraph("""
+    You earn {fee.pounds_per_right_feature} pounds for each right feature and
+    {fee.pounds_per_real_quote} for each real quote, and lose {fee.pounds_lost_per_made_up_quote}
+    for each made-up one. A quote is real only if it goes back to somebody's real glimpse. If a
+    printed quote has the rumored detail, you get the cover and {fee.pounds_for_cover} more, true or
+    not.
     """)
 }
 

@@ -195,6 +195,7 @@ fn Session.end_day(edit self, edit page: Page) {
   page.heading("{day_name(@game.day)} evening")
   if @game.is_last_day() {
     page.line("The magazine is going to press. It's time to write your description.")
+    page.line("Choose any quotes before the description is complete.")
     @phase = :filing([])
     return
   }

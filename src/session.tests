@@ -129,6 +129,35 @@ test "help gives the rule about what and which" {
     .contains(`is a leading one, so it's refused if it also has the word "what" or "which".`)
 }
 
+test "the opening mentions quotes, and what the cover pays" {
+  page = Session.new(fox_deal()).opening(1)
+  expect unwrapped(page).contains(`"quote mabel hat"`)
+  expect unwrapped(page).contains("gets the cover, which pays 30 pounds")
+}
+
+test "help gives the commands for quotes, their deadline and the fees" {
+  page = Session.new(fox_deal()).respond("help")
+  expect page.lines.all(line => line.size <= 78)
+  for phrase in [
+    `"quote mabel hat"`,
+    "unquote hat",
+    "quotes the quotes that you've chosen",
+    "Choose your quotes before the description is complete",
+    "10 pounds for each right feature and 5 for each real quote, and lose 10 for each made-up one.",
+    "you get the cover and 30 more",
+  ] {
+    expect unwrapped(page).contains(phrase)
+  }
+}
+
+test "only Thursday evening reminds me to choose my quotes" {
+  var session = Session.new(fox_deal())
+  for asked in 1..=16 {
+    text = unwrapped(session.respond("len hat"))
+    expect text.contains("Choose any quotes before the description is complete.") == (asked == 16)
+  }
+}
+
 test "the day's last question brings on the evening" {
   var session = Session.new(fox_deal())
   for _ in 0..3 { _ = session.respond("len hat") }
