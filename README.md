@@ -81,6 +81,16 @@ names a detail is never open.
 - **You're cleared only if you planted nothing and confirmed no mistake.** Once a yes has changed
   somebody's mind, or made them sure of a falsehood, the ending's test for clean hands fails for
   good. That its words follow that test, and that a blameless player passes it, is only tested.
+- **You can only quote what that collector really said to you,** and any vivid reply can be quoted.
+  Choosing or dropping a quote changes no memory and no other quote, and uses no question. That it
+  leaves the draft alone, and the wording of a quote, is only tested.
+- **A printed quote is called real just when its little extra is on the real sticker,** and a quote
+  is cut just when you filed a different detail. A made-up one is put down to somebody who had that
+  detail wrong from the start, or to a question about it that you really put to that person on that
+  day. That this person was the memory's first owner, and the ending's line for it, is only tested.
+- **The fee counts each printed quote once,** as real or as made up, and no cut one. You get the
+  cover just if a printed quote has the rumored detail. Turning that into pounds, and the choice of
+  the last paragraph, is only tested.
 - **All that is read from an honest record.** It holds just the questions that you asked, each
   with its day, and one chat each way for each pair that met in the evening. Who talks about what,
   and who is won over in a chat, is only tested.
@@ -88,6 +98,7 @@ names a detail is never open.
 - **The screens keep the case's secrets.** The opening depends only on the case's number, the rumor
   and what each collector saw best. Until you file, what a command prints also depends only on what
   you've typed, the answers, who met and talked about which feature, and whether it's the last day.
+  That covers the commands for quotes, so they can't give away whether one is real.
   The prompt, the refusal of a line that isn't understood and main's printing are outside that
   proof. They're only tested, and so is that the screens are handed no more than these lists.
 - **Every case is fair.** Each of the real sticker's details starts out as somebody's strong memory.
@@ -100,11 +111,11 @@ and the mix of memories in a case.
 - src/commands.tests builds sentences whose meaning is known. Each must be read as it was meant or
   be refused, and the plain ones must be understood.
 - src/model.tests plays drawn games against a plain model of the rules. It compares the replies,
-  each evening's news, and the ending's stories, score and summing up.
+  the quotes, each evening's news, and the ending's stories, score, summing up and fee.
 - src/draft.tests fills in drawn descriptions. Each prompt must show the whole draft, and just that
   and the last line must be filed.
 - src/secrets.tests plays each drawn case beside a twin that has other secrets but gives the same
-  answers. They must print the same text until the envelope is opened.
+  answers. They must print the same text until the envelope is opened, whoever is quoted.
 - In src/balance.tests, scripted players check that careful leading beats asking only open
   questions, which beats believing every "yes".
 
@@ -114,4 +125,5 @@ detail has a picture, are checked as it runs.
 ## The code
 src/game.stet has the rules of memory, and src/deal.stet makes a case from its number.
 src/session.stet turns a typed line into lines to print, and only src/main.stet reads or prints.
-The briefing and the notebook are handed only `Leads` and `Notes`, which hold no secret.
+src/quoting.stet keeps the player's quotes, and src/fee.stet judges them and works out the fee.
+The briefing and the notebook are handed only `Leads`, `Notes` and `Quotes`, which hold no secret.

@@ -10,6 +10,8 @@ import ./sticker { Detail, Feature, Sticker }
 import ./voices { flourish_text }
 
 pub fn open(edit page: Page, game: Game, filed: Sticker, quotes: Quotes) {
+  proved require quotes.were_said(game.exchanges)
+
   page.heading("The envelope is opened")
   page.gap()
   page.line(side_by_side("What you filed", "The real number 114"))
@@ -129,11 +131,17 @@ fn planted_memories(game: Game) -> List<Detail> {
     if game.memory(collector, feature).source is :question(_) { not result.is_empty() }
   }
 
-  Feature.all.flat_map(feature => {
-    Collector.all
-      .filter(collector => game.trail(collector, feature).origin is :question(_))
-      .map(collector => game.memory(collector, feature).detail)
-  })
+  Feature.all.flat_map(feature => planted_memories_of(game, feature))
+}
+
+fn planted_memories_of(game: Game, feature: Feature) -> List<Detail> {
+  claim every collector: Collector {
+    if game.memory(collector, feature).source is :question(_) { not result.is_empty() }
+  }
+
+  Collector.all
+    .filter(collector => game.trail(collector, feature).origin is :question(_))
+    .map(collector => game.memory(collector, feature).detail)
 }
 
 // Lists a detail once for each collector whom a question made sure of it.

@@ -93,6 +93,14 @@ pub type Game {
       and if chat.told.source is :conversation(earlier) { earlier < index }
   }
 
+  // Whoever gave a vivid reply is still sure of its detail and its little extra.
+  claim every exchange in @exchanges {
+    if exchange.answer is :agreed(detail, flourish) | :corrected(detail, flourish) {
+      memory = @minds[Int(exchange.collector)][Int(detail.feature)]
+      (memory.detail, memory.flourish, memory.strength) == (detail, flourish, :strong)
+    }
+  }
+
   // The player really suggested each confirmed mistake, to that collector, on that day.
   claim every confirmed in @confirmations { was_suggested(confirmed, @exchanges) }
 
@@ -119,6 +127,7 @@ spec fn have_met(deal: Deal, day: Size, one: Collector, other: Collector) -> Boo
 }
 
 // Whether the source that a memory names had really given that detail to that collector by `day`.
+// Only a glimpse gives the real flourish, and a chat passes on the one that was told.
 spec fn is_backed(
   owner: Collector,
   memory: Memory,
@@ -129,10 +138,12 @@ spec fn is_backed(
 ) -> Bool {
   detail = memory.detail
   was_recalled = deal.recollection(owner, detail.feature).detail == detail
+  has_real_flourish = memory.flourish == deal.real_flourish(detail.feature)
   match memory.source {
-    :glimpse => was_recalled and deal.sticker.shows(detail)
-    :mistake => was_recalled and not deal.sticker.shows(detail)
+    :glimpse => was_recalled and deal.sticker.shows(detail) and has_real_flourish
+    :mistake => was_recalled and not deal.sticker.shows(detail) and not has_real_flourish
     :question(index) => not was_recalled
+      and not has_real_flourish
       and index < exchanges.size
       and exchanges[index].answer is :agreed(_, _)
       and exchanges[index].day <= day
@@ -142,6 +153,7 @@ spec fn is_backed(
       and conversations[index].day <= day
       and conversations[index].listener == owner
       and conversations[index].told.detail == detail
+      and conversations[index].told.flourish == memory.flourish
   }
 }
 
@@ -392,6 +404,10 @@ pub fn Game.trail(self, collector: Collector, feature: Feature) -> Trail {
       and @exchanges[index].question == :leading(detail)
   }
 
+  // A memory has the real little extra just if it goes back to a glimpse.
+  spec flourish = @memory(collector, feature).flourish
+  claim (result.origin == :glimpse) == (flourish == @deal.real_flourish(feature))
+
   // The player isn't blamed for a suggestion that was turned down, or that was already believed.
   claim if result.origin is :question(index) {
     recalled != detail and @exchanges[index].answer is :agreed(_, _)
@@ -419,7 +435,7 @@ pub fn Game.trail(self, collector: Collector, feature: Feature) -> Trail {
 
   var owner = collector, memory = @memory(collector, feature), route = List<Conversation>()
   loop {
-    invariant memory.detail == detail
+    invariant memory.detail == detail and memory.flourish == flourish
     invariant if @memory(collector, feature).source is :question(_) {
       memory == @memory(collector, feature)
     }

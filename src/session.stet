@@ -19,6 +19,9 @@ pub type Session { game: Game, phase: Phase = :interviewing, quotes: Quotes = Qu
   // Whatever the player types, the sticker in the envelope is the one that was dealt.
   claim every method { identical(@game.deal, old @game.deal) }
 
+  // Every quote is something that its collector really said to the player.
+  claim @quotes.were_said(@game.exchanges)
+
   // Each past day had exactly four questions, and today has had no more.
   claim @game.asked_today() <= 4 and @game.exchanges.size == 4 * @game.day + @game.asked_today()
 
@@ -50,6 +53,19 @@ pub fn Session.respond(edit self, line: Str) -> Page {
   claim if commands.parse(line) returns :ask(_, :open(_)) and (old @game).asked_today() != 3 {
     every collector: Collector, feature: Feature {
       @game.memory(collector, feature) == (old @game).memory(collector, feature)
+    }
+  }
+
+  // Only a line that chooses or drops a feature's quote changes it. A new one is from the person
+  // who was named.
+  claim every feature: Feature {
+    if commands.parse(line) returns :quote(collector, named) and named == feature {
+      @quotes.on(feature)
+        == (find_quote(@game.exchanges, collector, feature) else (old @quotes).on(feature))
+    } else if commands.parse(line) returns :unquote(named) and named == feature {
+      @quotes.on(feature) is none
+    } else {
+      @quotes.on(feature) == (old @quotes).on(feature)
     }
   }
 
@@ -250,6 +266,11 @@ pub fn commands_keep_secrets(
 ) -> ProofOnly<Bool> {
   claim result
 
+  // A line about quotes tells the player nothing new, so it can't tell two sessions apart.
+  claim if look_alike(old one, old other) and command is :quote(_, _) | :unquote(_) | :quotes {
+    look_alike(one, other)
+  }
+
   spec were_alike = look_alike(one, other)
   var page = Page(), other_page = Page()
   one.obey(edit page, command)
@@ -261,6 +282,7 @@ pub fn commands_keep_secrets(
   }
 
   prove if command is :nothing | :help | :notes | :people | :options | :quit { is_kept }
+  prove if command is :quote(_, _) | :unquote(_) | :quotes { is_kept }
   prove if command is :file(_) { is_kept }
   prove if command is :details(_) { is_kept }
   prove if command is :ask(_, _) and (old one).questions_left_today() == 0 { is_kept }
@@ -271,10 +293,12 @@ pub fn commands_keep_secrets(
   proof_only(is_kept)
 }
 
-// Whether the player has been told just the same in both sessions, and has the same draft.
+// Whether the player has been told just the same in both sessions, and has the same draft and
+// quotes.
 spec fn look_alike(one: Session, other: Session) -> Bool {
   (a, b) = (one.game, other.game)
   one.phase == other.phase
+    and one.quotes == other.quotes
     and a.deal.leads() == b.deal.leads()
     and a.notes() == b.notes()
     and a.is_last_day() == b.is_last_day()
