@@ -42,3 +42,15 @@ expect_text out 'That names the crown, so it would be a leading question.'
 { echo file; yes stars | head -n 200000; echo rope; } > long
 "$PROGRAM" --case 7 < long | tail -n 10 > out
 expect_text out 'So far: border rope. To change one, name another.'
+
+# So may a quote, and its line may be any length too.
+{
+  printf 'len fox\nmabel crown\n'
+  yes 'quote mabel hat
+unquote hat' | head -n 200000
+  printf 'quote len '; yes the | head -n 1000000 | tr '\n' ' '; echo animal
+  echo 'file walrus stetson balloon broomstick pyramids rope'
+} > long
+"$PROGRAM" --case 7 < long | tail -n 60 > out
+expect_text out "- Len's quote was real."
+expect_text out 'Your fee: description 60, real quotes 5, made-up quotes 0, cover 30.'
