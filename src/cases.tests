@@ -250,3 +250,76 @@ test "a quote can be chosen after the last question, and the fee is never below 
     "Your fee: description 0, real quotes 0, made-up quotes -10, cover 0. That makes 0 pounds."
   )
 }
+
+// Returns every row that the lines print, in case 7.
+fn transcript(lines: [Str]) -> List<Text> {
+  var session = Session.new(Deal.new(7)), rows = List<Text>()
+  for line in lines { rows += session.respond(line).lines }
+  rows
+}
+
+test "a name alone puts my last question to that collector" {
+  lines: [Str; 4] = ["otto hat", "dev", "And Iris?", "What about Len?"]
+  expect transcript(lines).count(row => row == `You:   "What did it have on its head?"`) == 4
+  expect after(lines[..2]).contains("I couldn't go further than something with a brim.")
+  expect after(lines[..3]).contains("A stetson. Next question.")
+  expect after(lines).contains("== Monday evening")
+  expect transcript(lines) == transcript(["otto hat", "dev hat", "iris hat", "len hat"])
+}
+
+test "a leading question that's put again plants its detail, and can be quoted" {
+  lines: [Str; 5] = ["mabel crown", "len", "ask Iris", "quote len hat", real]
+  expect after(lines[..2]).contains(`Len: "A crown! That's it!`)
+  expect after(lines[..3]).contains(`Iris: "Certainly not. A stetson.`)
+  expect after(lines[..4])
+    .starts_with(`Quoting Len on the crown: "There was a snail sitting on it."`)
+  expect after(lines)
+    .contains("! You put the crown in Len's head on Monday. Until then, Len had it right.")
+  expect after(lines).contains("2 memories are now your work.")
+}
+
+test "only a question that was really put is my last" {
+  about_what = `About what? Add a feature, such as "hat", or a detail, such as "crown".`
+  expect after(["dev"]) == "{about_what} [Monday: 4 questions left today]"
+
+  var lines: List<Str> = ["dev", "mabel ride", "notes"]
+  for (line, reply) in [
+    ("quote otto hat", "Otto has said nothing quotable about the hat."),
+    ("dev hat xyzzy", `"xyzzy" isn't a word that this game knows. Try "options" or "help".`),
+    ("len otto", "You can only interview one person at a time."),
+    ("len hat prop", "One thing at a time, please."),
+    ("Len, was it under the hat?", about_what),
+  ] {
+    lines.push(line)
+    expect after(lines) == "{reply} [Monday: 3 questions left today]"
+  }
+
+  heard = `You: "What was it riding?" Dev: "I'd only be guessing."`
+  expect after(lines + ["dev"]) == "{heard} [Monday: 2 questions left today]"
+  expect after(lines + ["dev", "dev"]) == "{heard} [Monday: 1 question left today]"
+}
+
+test "my last question outlasts the evening, and is blamed on the day that it's put again" {
+  lines: [Str; 6] = ["len hat", "len", "len", "otto banjo", "dev", real]
+  expect after(lines[..5]).contains(`Dev: "Good grief. A banjo, yes.`)
+  expect after(lines)
+    .contains("! You put the banjo in Dev's head on Tuesday. Until then, Dev had it right.")
+}
+
+test "putting a question again tears up the draft" {
+  lines: [Str; 4] = ["otto hat", "file walrus", "dev", "file"]
+  expect after(lines[..3]).starts_with(`You: "What did it have on its head?" Dev:`)
+  expect after(lines[..3]).ends_with("[Monday: 2 questions left today]")
+  expect after(lines).contains("[Which animal?") and not after(lines).contains("So far")
+}
+
+test "a name alone leaves the draft alone before the first question, and after the last" {
+  early = after(["file walrus", "dev"])
+  expect early.starts_with("About what?") and early.contains("So far: animal walrus.")
+
+  lines: List<Str> = ["len hat"] + List.filled(15, "len"[..])
+  expect after(lines).contains("[Which animal?")
+  late = after(lines + ["walrus", "dev"])
+  expect late.starts_with("There's no time to ask anybody.")
+  expect late.contains("So far: animal walrus.")
+}

@@ -35,7 +35,8 @@ const filler_words = """
   think to under was wasn were weren what whether which with you your
   """
 
-pub fn parse(line: Str) -> Command {
+// A line that only names a collector is read as asking them `last_question`.
+pub fn parse(line: Str, last_question: Question? = none) -> Command {
   // A line that asks "what" or "which" is never put as a leading question.
   claim if succeeds and result is :ask(_, :leading(_)) {
     every word in split_words(line) { word != "what" and word != "which" }
@@ -55,7 +56,7 @@ pub fn parse(line: Str) -> Command {
       found = find_keywords(words[1..])
       :file(found.one_detail_per_feature())
     }
-    else => match find_keywords(words).command() {
+    else => match find_keywords(words).command(last_question) {
       // "What was under the crown?"
       :ask(collector, :leading(detail)) if words.any(word => word is "what" | "which") =>
         :doubtful(collector, detail)
@@ -103,6 +104,7 @@ type Keywords {
   collectors: List<Collector> = [],
   features: List<Feature> = [],
   details: List<Detail> = [],
+  has_feature_word: Bool = false,  // even one that isn't a topic, and so isn't in `features`
 }
 
 fn find_keywords(words: [Text]) -> Keywords {
@@ -116,6 +118,7 @@ fn find_keywords(words: [Text]) -> Keywords {
       (before, after) = (words[..index], words[index + 1..])
       if points_elsewhere(before, word, after) { fail Confusion.no_topic }
       if not just_means_it(before, word, after) { found.features.push_unique(feature) }
+      found.has_feature_word = true
     } else if not filler_words.words().has(word) {
       fail Confusion.unknown_word(word)
     }
@@ -192,14 +195,18 @@ table feature_named(word: Str) -> Feature? {
   else                                        => none
 }
 
-fn Keywords.command(self) -> Command {
+fn Keywords.command(self, last_question: Question?) -> Command {
   match @collectors[..] {
+    [collector] if @has_only_names() and last_question is some(question) =>
+      :ask(collector, question)
     [collector] => :ask(collector, @question())
     [] if not @details.is_empty() => :details(@one_detail_per_feature())
     [] => fail Confusion.no_collector
     else => fail Confusion.several_collectors
   }
 }
+
+fn Keywords.has_only_names(self) -> Bool { @details.is_empty() and not @has_feature_word }
 
 fn Keywords.question(self) -> Question {
   // A question is only leading if the player named that very detail.

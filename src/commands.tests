@@ -238,6 +238,58 @@ test "a doubtful question is refused" {
   expect parse("mabel, what was the fox on the ride?") fails :no_topic
 }
 
+test "a name with any filler word asks the last question again, if there is one" {
+  collector = each(Collector.all)
+  last = each(Question.open(:ride), Question.leading(:crown))
+  name = collector.first_name
+  for word in filler_words.words().list() + ["", name] {
+    for line in ["{word} {name}?", "{name}, {word}"] {
+      expect parse(line) fails :no_topic
+      if last is :leading(_) and word is "what" | "which" {
+        expect parse(line, last) == :doubtful(collector, :crown)
+      } else {
+        expect parse(line, last) == :ask(collector, last)
+      }
+    }
+  }
+}
+
+fn reading(line: Str, last: Question?) -> (Command?, Confusion?) {
+  (parse(line, last) catch confusion { return (none, confusion) }, none)
+}
+
+test "the last question has no bearing on any other line" (last: Question) {
+  for line in [
+    "",
+    "and what about it?",
+    "notes",
+    "file",
+    "fez",
+    "hat",
+    "len hat",
+    "len fez",
+    "len, what fez?",
+    "len hat prop",
+    "Len, was it under the hat?",
+    "Len, what was riding it?",
+    "Len, what did the animal have?",
+    "Len, what was on the creature?",
+    "Len, the animal's?",
+    "len otto",
+    "len xyzzy",
+    "len star",
+    "len notes",
+    "help len",
+    "file len",
+    "len file",
+    "quote len",
+    "len quotes",
+    "unquote len",
+  ] {
+    expect reading(line, last) == reading(line, none)
+  }
+}
+
 test "a description has at most one detail for each feature" {
   expect parse("file") == :file([])
   expect parse("file a fox in a fez") == :file([:fox, :fez])

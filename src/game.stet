@@ -306,6 +306,8 @@ pub fn Game.notes(self) -> Notes {
   Notes { day: @day, exchanges: @exchanges, chats }
 }
 
+pub fn Game.last_question(self) -> Question? { @exchanges.last()?.question }
+
 pub fn Game.asked_today(self) -> Int { @exchanges.count(exchange => exchange.day == @day) }
 
 pub fn Game.is_last_day(self) -> Bool { @day >= @deal.evenings.size }

@@ -78,8 +78,14 @@ fn lines_for(questions: Questions, real: Sticker, edit rng: random.Rng) -> List<
   }
 
   draft = rng.sample(Feature.all, 5).map(feature => "{real.detail(feature).name}")
-  late_question = if questions.size == 16 { "len crown" } else { "len" }
-  lines + asides + draft + [late_question, "quit"]
+  late_question = if questions.size == 16 { "len crown" } else { "Len, what did the animal have?" }
+  lines + asides + draft + [late_question, "len", "quit"]
+}
+
+// Those lines end by putting the last question to Len, if there is one and there's time.
+fn with_repeat(questions: Questions) -> Questions {
+  (_, last) = questions.last() else return questions
+  if questions.size == 16 { questions } else { questions + [(Collector.len, last)] }
 }
 
 // Returns the game and its twin, as they stood at the end.
@@ -89,8 +95,8 @@ fn play_twins(seed: Int) -> (Game, Game) {
 
   // Games stop at every length, since an early screen mustn't give away a later answer.
   questions = copy drawn_questions(edit rng).first_items(rng.below(20))
-  game = play(deal, questions)
-  twin = twin_of(game, questions, edit rng)
+  game = play(deal, with_repeat(questions))
+  twin = twin_of(game, with_repeat(questions), edit rng)
 
   var session = Session.new(deal), other = Session.new(twin.deal)
   expect session.opening(7).lines == other.opening(7).lines

@@ -41,8 +41,10 @@ pub fn Session.opening(self, case_number: Int) -> Page {
 }
 
 pub fn Session.respond(edit self, line: Str) -> Page {
+  spec last = (old @game).last_question()
+
   // A question is put just as it was read, if there's time. No other line touches the game.
-  claim if commands.parse(line) returns :ask(collector, question)
+  claim if commands.parse(line, last) returns :ask(collector, question)
       and (old self).questions_left_today() != 0 {
     has_one_more(old @game, @game, collector, question)
   } else {
@@ -50,7 +52,7 @@ pub fn Session.respond(edit self, line: Str) -> Page {
   }
 
   // An open question changes no memory, though the day's last brings on the evening's chats.
-  claim if commands.parse(line) returns :ask(_, :open(_)) and (old @game).asked_today() != 3 {
+  claim if commands.parse(line, last) returns :ask(_, :open(_)) and (old @game).asked_today() != 3 {
     every collector: Collector, feature: Feature {
       @game.memory(collector, feature) == (old @game).memory(collector, feature)
     }
@@ -59,10 +61,10 @@ pub fn Session.respond(edit self, line: Str) -> Page {
   // Only a line that chooses or drops a feature's quote changes it. A new one is from the person
   // who was named.
   claim every feature: Feature {
-    if commands.parse(line) returns :quote(collector, named) and named == feature {
+    if commands.parse(line, last) returns :quote(collector, named) and named == feature {
       @quotes.on(feature)
         == (find_quote(@game.exchanges, collector, feature) else (old @quotes).on(feature))
-    } else if commands.parse(line) returns :unquote(named) and named == feature {
+    } else if commands.parse(line, last) returns :unquote(named) and named == feature {
       @quotes.on(feature) is none
     } else {
       @quotes.on(feature) == (old @quotes).on(feature)
@@ -70,7 +72,10 @@ pub fn Session.respond(edit self, line: Str) -> Page {
   }
 
   var page = Page()
-  @obey(edit page, commands.parse(line)) catch confusion { page.paragraph(explanation(confusion)) }
+  @obey(edit page, commands.parse(line, @game.last_question())) catch confusion {
+    page.paragraph(explanation(confusion))
+  }
+
   prompt(edit page, @phase, @game.notes(), @quotes)
   page
 }
