@@ -7,6 +7,7 @@ import ./sticker { Detail, Feature }
 pub type Command =
   | ask(Collector, Question)
   | doubtful(Collector, Detail)  // a question that names a detail, but may not mean to suggest it
+  | doubtful_repeat(Collector, Detail)  // the same, where it's the last question that names it
   | file(List<Detail>)
   | details(List<Detail>)  // a line with only details on it, which fills in the description
   | quote(Collector, Feature)
@@ -56,11 +57,18 @@ pub fn parse(line: Str, last_question: Question? = none) -> Command {
       found = find_keywords(words[1..])
       :file(found.one_detail_per_feature())
     }
-    else => match find_keywords(words).command(last_question) {
-      // "What was under the crown?"
-      :ask(collector, :leading(detail)) if words.any(word => word is "what" | "which") =>
-        :doubtful(collector, detail)
-      command => command
+    else => {
+      found = find_keywords(words)
+      match found.command(last_question) {
+        // "What about Len?" after a leading question, or "What was under the crown?"
+        :ask(collector, :leading(detail))
+          if words.any(word => word is "what" | "which") => if found.has_only_names() {
+            :doubtful_repeat(collector, detail)
+          } else {
+            :doubtful(collector, detail)
+          }
+        command => command
+      }
     }
   }
 }

@@ -246,7 +246,7 @@ test "a name with any filler word asks the last question again, if there is one"
     for line in ["{word} {name}?", "{name}, {word}"] {
       expect parse(line) fails :no_topic
       if last is :leading(_) and word is "what" | "which" {
-        expect parse(line, last) == :doubtful(collector, :crown)
+        expect parse(line, last) == :doubtful_repeat(collector, :crown)
       } else {
         expect parse(line, last) == :ask(collector, last)
       }

@@ -89,12 +89,13 @@ spec fn has_one_more(before: Game, after: Game, collector: Collector, question: 
 
 fn Session.obey(edit self, edit page: Page, command: Command) {
   match command {
-    :ask(_, _) | :doubtful(_, _) if @questions_left_today() == 0 =>
+    :ask(_, _) | :doubtful(_, _) | :doubtful_repeat(_, _) if @questions_left_today() == 0 =>
       page.paragraph("There's no time to ask anybody.")
     :ask(collector, question) => @interview(edit page, collector, question)
-    :doubtful(collector, detail) => page.paragraph("""
-      That names the {detail.name}, so it would be a leading question.
-      Type "{collector.name} {detail.name}" to suggest it, or ask without naming it.
+    :doubtful(collector, detail) => page.paragraph(doubt(collector, detail))
+    :doubtful_repeat(collector, detail) => page.paragraph("""
+      Your last question was "{voices.question_text(:leading(detail))}"
+      {doubt(collector, detail)}
       """)
     :file(details) => @add_to_draft(edit page, details)
     :details(details) if @phase is :filing(_) => @add_to_draft(edit page, details)
@@ -115,6 +116,13 @@ fn Session.obey(edit self, edit page: Page, command: Command) {
     :help => briefing.help(edit page)
     :nothing => {}
   }
+}
+
+fn doubt(collector: Collector, detail: Detail) -> Text {
+  """
+    That names the {detail.name}, so it would be a leading question.
+    Type "{collector.name} {detail.name}" to suggest it, or ask without naming it.
+    """
 }
 
 fn explanation(confusion: Confusion) -> Text {

@@ -249,3 +249,25 @@ test "a line about quotes costs nothing and leaves the draft alone, at every pro
     expect session.game == game and session.phase == phase
   }
 }
+
+test "a line with what or which doesn't repeat a leading question, and says why" {
+  var session = Session.new(fox_deal())
+  asked = each(1, 4, 15, 16)
+  for _ in 0..asked { _ = session.respond("mabel crown") }
+  _ = session.respond(each("", "file fox"))
+
+  refusal: Text = if asked == 16 {
+    "There's no time to ask anybody."
+  } else {
+    [
+      `Your last question was "It was wearing a crown, wasn't it?"`,
+      "That names the crown, so it would be a leading question.",
+      `Type "len crown" to suggest it, or ask without naming it.`,
+    ].join(" ")
+  }
+
+  before = copy session
+  text = unwrapped(session.respond(each("What about Len?", "Len, which one?", "len, WHAT’S that")))
+  expect session == before
+  expect text == "{refusal} {unwrapped(session.respond(""))}"
+}
