@@ -29,6 +29,7 @@ type Model {
   confirmed_on: Map<(Collector, Feature), Size> = Map(),
   vivid_replies: Map<(Collector, Feature), Belief> = Map(),  // as each was when last given
   quotes: Map<Feature, (Collector, Belief)> = Map(),
+  last_question: Question? = none,
   day: Size = 0,
 }
 
@@ -80,6 +81,7 @@ fn Model.hear(edit self, listener: Collector, heard: Belief) -> Bool {
 }
 
 fn Model.answer(edit self, collector: Collector, question: Question) -> Answer {
+  @last_question = question
   match question {
     :open(feature) => {
       held = @belief(collector, feature)
@@ -311,13 +313,26 @@ fn quote_on_both(
 }
 
 // Plays one game on both, and returns the model as it stood at the end.
-fn play_both(seed: Int, echo_chance: F64 = 0.0, quote_chance: F64 = 0.0) -> Model {
+fn play_both(
+  seed: Int,
+  echo_chance: F64 = 0.0,
+  quote_chance: F64 = 0.0,
+  repeat_chance: F64 = 0.0,
+) -> Model {
   var rng = random.new(seed)
   deal = Deal.new(rng.below(1_000_000))
   var session = Session.new(deal), model = Model.new(deal)
   questions = drawn_questions(edit rng)
-  for index, (collector, question) in with_echoes(questions, deal, echo_chance, edit rng) {
-    text = unwrapped(session.respond(typed(collector, question)))
+  for index, (collector, drawn) in with_echoes(questions, deal, echo_chance, edit rng) {
+    repeated = if repeat_chance > 0.0 and rng.chance(repeat_chance) {
+      model.last_question
+    } else {
+      none
+    }
+
+    question = repeated else drawn
+    line: Text = if repeated is none { typed(collector, question) } else { collector.name }
+    text = unwrapped(session.respond(line))
     reply = voices.reply(collector, model.answer(collector, question))
     heard = "You: \"{voices.question_text(question)}\" {collector.first_name}: \"{reply}\""
     today = weekdays[index / 4]
@@ -389,4 +404,8 @@ test "they also agree on late quotes, and on quotes of what was passed around" {
   expect passed_on.any(each => each.beginning is :seen)
   expect passed_on.any(each => each.beginning is :mistaken(_))
   expect passed_on.any(each => each.beginning is :suggested(_, _))
+}
+
+test "they also agree when the player puts the last question again" (seed: Int) {
+  _ = play_both(seed, 0.3, quote_chance: 0.5, repeat_chance: 0.6)
 }

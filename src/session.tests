@@ -1,5 +1,5 @@
 import random
-import ./fixtures { fox_deal, unwrapped }
+import ./fixtures { drawn_questions, fox_deal, typed, unwrapped }
 
 fn Session.text_after(edit self, line: Str) -> Text { @respond(line).lines.join("\n").trim() }
 
@@ -270,4 +270,48 @@ test "a line with what or which doesn't repeat a leading question, and says why"
   text = unwrapped(session.respond(each("What about Len?", "Len, which one?", "len, WHAT’S that")))
   expect session == before
   expect text == "{refusal} {unwrapped(session.respond(""))}"
+}
+
+test "the short form does just what the full one does, whatever comes between" (seed: Int) {
+  var rng = random.new(seed)
+  var short = Session.new(Deal.new(seed))
+  var full = Session.new(Deal.new(seed))
+  asides: [Str; 16] = [
+    "",
+    "notes",
+    "help",
+    "file",
+    "file owl",
+    "fez",
+    "quotes",
+    "quote len hat",
+    "unquote hat",
+    "len otto",
+    "len otto rope",
+    "dev rope xyzzy",
+    "len hat prop",
+    "len, what fez?",
+    "Len, was it under the hat?",
+    "Len, what did the animal have?",
+  ]
+
+  for (first, question) in drawn_questions(edit rng) {
+    asked = typed(first, question)
+    var pairs: List<(Text, Text)> = [(asked, asked)]
+    for _ in 0..rng.below(4) {
+      for aside in rng.sample(asides, rng.below(4)) { pairs.push((aside, aside)) }
+      next = Collector.all[rng.below(5)]
+      opening = ["", "And", "ask", "Was it,"][rng.below(4)]
+      pairs.push(("{opening} {next.first_name}?", typed(next, question)))
+    }
+
+    // Most games run out of time on the way.
+    for (short_line, full_line) in pairs {
+      expect short.respond(short_line).lines == full.respond(full_line).lines
+      expect short == full
+    }
+  }
+
+  filed = "file fox fez banjo canoe moon rope"
+  expect short.respond(filed).lines == full.respond(filed).lines
 }
