@@ -14,6 +14,7 @@ The magazine pays for what you got right, and for quotes.
 |-|-|
 | `otto hat` or `Otto, what was it wearing?` | ask an open question |
 | `mabel crown` or `Mabel, wasn't it a crown?` | ask a leading question |
+| `dev` or `And Dev?` | put your last question to Dev |
 | `quote mabel hat` or `quote Mabel on the crown` | choose her vivid reply about the hat for the article |
 | `unquote hat` | drop the quote for the hat |
 | `quotes` or `quote` | list your quotes |
@@ -24,6 +25,11 @@ The magazine pays for what you got right, and for quotes.
 A question that names a detail is a leading one. If it also has the word "what" or "which", as
 `Mabel, what was under the crown?` does, it's refused at no cost. Type `mabel crown` to suggest the
 detail, or ask without naming it.
+
+A line with one collector's name, and nothing else but filler words, puts your last question to that
+collector, just as if you had typed it in full. That's the latest one that was really put, on any
+day. `What about Len?` repeats an open question too, but since it has the word "what", it's refused
+after a leading one.
 
 Until your description has all six features, each prompt shows it so far, and you can change a
 detail by naming another. It's filed as soon as it has all six.

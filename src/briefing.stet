@@ -49,6 +49,7 @@ pub fn choices(feature: Feature) -> Text { feature.details().map(detail => detai
 pub fn help(edit page: Page) {
   page.gap()
   question_help(edit page)
+  page.item("  dev           ", "put your last question to Dev, as does \"And Dev?\"")
   page.item("  quote         ", "print a vivid reply, as in \"quote mabel hat\"")
   page.item("  unquote hat   ", "drop the quote for a feature")
   page.item("  quotes        ", "the quotes that you've chosen")
@@ -61,6 +62,10 @@ pub fn help(edit page: Page) {
     You can ask in a sentence, as in "Len, what was it riding?" Any question that names a detail
     is a leading one, so it's refused if it also has the word "what" or "which". A line that's
     refused or isn't understood costs nothing.
+    """)
+  page.paragraph("""
+    A name alone costs a question, like any other. "What about Dev?" works too, but only if your
+    last question was an open one.
     """)
   page.paragraph("""
     A leading question may jog a weak memory, or replace it for good, and both sound the same. So

@@ -129,6 +129,14 @@ test "help gives the rule about what and which" {
     .contains(`is a leading one, so it's refused if it also has the word "what" or "which".`)
 }
 
+test "help shows the short form, and the opening doesn't" {
+  var session = Session.new(fox_deal())
+  expect not unwrapped(session.opening(1)).contains("last question")
+  text = unwrapped(session.respond("help"))
+  expect text.contains(`dev put your last question to Dev, as does "And Dev?"`)
+  expect text.contains(`"What about Dev?" works too, but only if your last question was an open`)
+}
+
 test "the opening mentions quotes, and what the cover pays" {
   page = Session.new(fox_deal()).opening(1)
   expect unwrapped(page).contains(`"quote mabel hat"`)
