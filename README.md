@@ -63,12 +63,18 @@ other is made up, even if its detail happens to be true.
 The total is never below 0.
 
 ## What's proved
-All but the first of these proofs begin once a typed sentence has been read as a command. Reading it
+All but the first two of these proofs begin once a typed sentence has been read as a command. Reading it
 is otherwise only tested, and goes by key words, so an unusual sentence can be misread. One that
 names a detail is never open.
 
-- **A line with "what" or "which" in it is never put as a leading question.** Splitting the line
-  into words is only tested, and so is the wording of the refusal.
+- **A line with "what" or "which" in it is never put as a leading question,** even in the short
+  form. Splitting the line into words is only tested, and so is the wording of the refusal.
+- **A question is one that your line named, or else your last one, unchanged.** It's the last one
+  if the line has no word for a feature or a detail, and it goes to somebody whom the line names.
+  Which words mean what, and which lines are accepted or refused, is only tested.
+- **The short form does just what the full one does.** Two lines that are read as the same question
+  print the same text, and leave the same game, draft and quotes.
+- **Only a question that's really put changes which one is your last,** and it always becomes that.
 - **An open question plants nothing.** It changes nobody's memory, or what they'll talk about. It
   gets the detail of a strong memory, the gist of a fair one, and otherwise nothing. The day's last
   question still brings on the evening's chats. Putting an answer into words is only tested.
@@ -118,6 +124,8 @@ and the mix of memories in a case.
   be refused, and the plain ones must be understood.
 - src/model.tests plays drawn games against a plain model of the rules. It compares the replies,
   the quotes, each evening's news, and the ending's stories, score, summing up and fee.
+- src/session.tests plays drawn games in the short form and in full, side by side, with lookups,
+  quotes, drafts and refused lines between the questions.
 - src/draft.tests fills in drawn descriptions. Each prompt must show the whole draft, and just that
   and the last line must be filed.
 - src/secrets.tests plays each drawn case beside a twin that has other secrets but gives the same

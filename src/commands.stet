@@ -43,6 +43,17 @@ pub fn parse(line: Str, last_question: Question? = none) -> Command {
     every word in split_words(line) { word != "what" and word != "which" }
   }
 
+  // A question goes to somebody who was named. If the line has a word for a feature or a detail,
+  // it's about what was named, and otherwise it's the last question, unchanged.
+  claim if succeeds and result is :ask(collector, question) {
+    (any word in split_words(line) { Collector.from_name(word) == collector })
+      and if any word in split_words(line) { is_topic_word(word) } {
+        any word in split_words(line) { names_question(word, question) }
+      } else {
+        last_question == question
+      }
+  }
+
   words = split_words(line)
   match words.map(word => word[..])[..] {
     [] => :nothing
@@ -70,6 +81,17 @@ pub fn parse(line: Str, last_question: Question? = none) -> Command {
         command => command
       }
     }
+  }
+}
+
+spec fn is_topic_word(word: Str) -> Bool {
+  detail_named(word) is not none or feature_named(word) is not none
+}
+
+spec fn names_question(word: Str, question: Question) -> Bool {
+  match question {
+    :open(feature) => feature_named(word) == feature
+    :leading(detail) => detail_named(word) == detail
   }
 }
 
@@ -115,9 +137,26 @@ type Keywords {
   has_feature_word: Bool = false,  // even one that isn't a topic, and so isn't in `features`
 }
 
+spec fn Keywords.are_from(self, words: [Text]) -> Bool {
+  (every collector in @collectors {
+    any word in words { Collector.from_name(word) == collector }
+  })
+    and (every detail in @details {
+      any word in words { detail_named(word) == detail }
+    })
+    and (every feature in @features {
+      any word in words { feature_named(word) == feature }
+    })
+    and @has_only_names() == every word in words { not is_topic_word(word) }
+}
+
 fn find_keywords(words: [Text]) -> Keywords {
+  claim if succeeds { result.are_from(words) }
+
   var found = Keywords {}
   for index, word in words {
+    invariant found.are_from(words[..index])
+
     if Collector.from_name(word) is some(collector) {
       found.collectors.push_unique(collector)
     } else if detail_named(word) is some(detail) {

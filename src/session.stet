@@ -51,6 +51,14 @@ pub fn Session.respond(edit self, line: Str) -> Page {
     identical(@game, old @game)
   }
 
+  // Only a question that's really put changes which one is the last.
+  claim if commands.parse(line, last) returns :ask(_, question)
+      and (old self).questions_left_today() != 0 {
+    @game.last_question() == question
+  } else {
+    @game.last_question() == last
+  }
+
   // An open question changes no memory, though the day's last brings on the evening's chats.
   claim if commands.parse(line, last) returns :ask(_, :open(_)) and (old @game).asked_today() != 3 {
     every collector: Collector, feature: Feature {
@@ -267,6 +275,21 @@ pub fn opening_keeps_secrets(one: Deal, other: Deal, case_number: Int) -> Bool {
   prove first.game.notes() == second.game.notes()
   prove first.game.deal.leads() == second.game.deal.leads()
   first.opening(case_number).lines == second.opening(case_number).lines
+}
+
+// Two lines that are read as the same command print the same, and leave the same session, whether
+// or not one of them is in the short form.
+pub fn short_form_is_the_same(session: Session, line: Str, full_line: Str) -> ProofOnly<Bool> {
+  claim result
+
+  last = session.game.last_question()
+  command = commands.parse(line, last) catch _ { return proof_only(true) }
+  full_command = commands.parse(full_line, last) catch _ { return proof_only(true) }
+  if command != full_command { return proof_only(true) }
+
+  var one = copy session, other = copy session
+  (page, other_page) = (one.respond(line), other.respond(full_line))
+  proof_only(page.lines == other_page.lines and identical(one, other))
 }
 
 // If a command leaves the player knowing the same in two sessions, it prints the same in both,
