@@ -54,3 +54,13 @@ unquote hat' | head -n 200000
 "$PROGRAM" --case 7 < long | tail -n 60 > out
 expect_text out "- Len's quote was real."
 expect_text out 'Your fee: description 60, real quotes 5, made-up quotes 0, cover 30.'
+
+# So may the short form's line, and it may be refused any number of times.
+{
+  echo 'mabel crown'
+  yes 'What about Len?' | head -n 200000
+  yes and | head -n 1000000 | tr '\n' ' '; echo len
+} > long
+"$PROGRAM" --case 7 < long | tail -n 10 > out
+expect_text out "A crown! That's it!"
+expect_text out '[Monday: 2 questions left today]'
