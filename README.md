@@ -63,63 +63,77 @@ other is made up, even if its detail happens to be true.
 The total is never below 0.
 
 ## What's proved
-All but the first two of these proofs begin once a typed sentence has been read as a command. Reading it
-is otherwise only tested, and goes by key words, so an unusual sentence can be misread. One that
-names a detail is never open.
+Two jobs are only tested, and every rule below relies on them:
+- Reading what you type, apart from the first two rules. The game goes by key words, so it can
+  misread a sentence. Below, a question is "open" or "leading" as the game read it, which may not be
+  as you meant it. After `mabel crown`, `Len, tell me about the sticker` counts as the short form,
+  and plants the crown in Len's head. To be sure of an open question, name a feature and no detail.
+- Putting the results into words: the replies, the refusals, the quotes and the whole ending, with
+  its names and days.
 
-- **A line with "what" or "which" in it is never put as a leading question,** even in the short
-  form. Splitting the line into words is only tested, and so is the wording of the refusal.
-- **A question is one that your line named, or else your last one, unchanged.** It's the last one
-  if the line has no word for a feature or a detail, and it goes to somebody whom the line names.
-  Which words mean what, and which lines are accepted or refused, is only tested.
+### Questions
+- **A line with the word "what" or "which" is never put as a leading question,** even in the short
+  form. Splitting the line into words is only tested.
+- **A question is one that your line named, or else your last one, unchanged.** It's your last one
+  if the line names no feature or detail, and it always goes to somebody whom the line names. It's
+  only tested that a line which names a detail is never put as an open question.
 - **The short form does just what the full one does.** Two lines that are read as the same question
   print the same text, and leave the same game, draft and quotes.
-- **Only a question that's really put changes which one is your last,** and it always becomes that.
-- **An open question plants nothing.** It changes nobody's memory, or what they'll talk about. It
-  gets the detail of a strong memory, the gist of a fair one, and otherwise nothing. The day's last
-  question still brings on the evening's chats. Putting an answer into words is only tested.
-- **A leading question changes no memory but the one that it's about.** The reply is what the
-  collector believes afterward, and is a yes only if that's what you suggested. No question or chat
-  overwrites a strong memory. Which weaker ones give way, for whom, is only tested.
-- **Every false memory has a true history.** It traces to somebody's original mistake, or to a
-  leading question that you put to them about that very detail, which they agreed to and hadn't
-  believed before. An unbroken chain of chats carried it from there, and runs forward in time: the
-  question first, and then each chat in turn. Putting that into words in the ending, with its names
-  and days, is only tested.
-- **You're only blamed for confirming a mistake that you really suggested,** to that collector, on
-  the day that's recorded. A question is recorded as confirming one just when it names what they've
-  had wrong from the start, and they weren't yet sure of it. The ending's line for it, and its list
-  of them, are only tested.
-- **You're cleared only if you planted nothing and confirmed no mistake.** Once a yes has changed
-  somebody's mind, or made them sure of a falsehood, the ending's test for clean hands fails for
-  good. That its words follow that test, and that a blameless player passes it, is only tested.
-- **You can only quote what that collector really said to you,** and any vivid reply can be quoted.
-  Choosing or dropping a quote changes no memory and no other quote, and uses no question. That it
-  leaves the draft alone, and the wording of a quote, is only tested.
-- **A printed quote is called real just when its little extra is on the real sticker,** and a quote
-  is cut just when you filed a different detail. A made-up one is put down to somebody who had that
-  detail wrong from the start, or to a question about it that you really put to that person on that
-  day. That this person was the memory's first owner, and the ending's line for it, is only tested.
-- **The fee counts each printed quote once,** as real or as made up, and no cut one. You get the
-  cover just if a printed quote has the rumored detail. Turning that into pounds, and the choice of
-  the last paragraph, is only tested.
-- **All that is read from an honest record.** It holds just the questions that you asked, each
-  with its day, and one chat each way for each pair that met in the evening. Who talks about what,
-  and who is won over in a chat, is only tested.
-- **Nothing that you type changes the real sticker.** That the ending shows it is only tested.
-- **The screens keep the case's secrets.** The opening depends only on the case's number, the rumor
-  and what each collector saw best. Until you file, what a command prints also depends only on what
-  you've typed, the answers, who met and talked about which feature, and whether it's the last day.
-  That covers the commands for quotes, so they can't give away whether one is real.
-  The prompt, the refusal of a line that isn't understood and main's printing are outside that
-  proof. They're only tested, and so is that the screens are handed no more than these lists.
-- **Every case is fair.** Each of the real sticker's details starts out as somebody's strong memory.
+- **Your last question is the latest one that was really put.** No other line changes it.
 - **You get at most four questions a day, for at most four days,** and only a question uses one up.
   That the fourth brings on the next day is only tested.
 
+### Memories
+- **Every case is fair.** Each of the real sticker's details starts out as somebody's strong memory.
+- **Nothing that you type changes the real sticker.**
+- **An open question plants nothing.** It changes nobody's memory, or what they'll talk about,
+  though the day's last question is still followed by the evening's chats. It gets the detail of a
+  strong memory, the gist of a fair one, and otherwise nothing.
+- **A leading question changes no memory but the one that it's about.** The reply is what the
+  collector believes afterward, and is a yes only if that's what you suggested.
+- **No question or chat overwrites a strong memory.** Which weaker ones give way, and for whom, is
+  only tested.
+
+### Blame
+- **The game's record of the week is true,** and the ending works from it. It holds just the
+  questions that you asked, each with its day, and one chat each way for each pair that met in the
+  evening. Who talks about what, and who is won over, is only tested.
+- **Every false memory has a true history.** It began as somebody's own mistake, or when you
+  suggested that very detail to somebody who hadn't believed it, and they agreed. If it spread, an
+  unbroken chain of chats carried it, each one later than the step before.
+- **You're only blamed for confirming a mistake that you really suggested,** to that collector, on
+  that day. You confirm one just when you suggest what they've had wrong from the start, and they
+  aren't yet sure of it.
+- **You're cleared only if you planted nothing and confirmed no mistake.** Once somebody's yes has
+  changed their mind, or made them sure of a falsehood, you can't be cleared. That a blameless
+  player is cleared is only tested.
+
+### Quotes
+- **You can only quote what that collector really said to you,** and any vivid reply can be quoted.
+  Choosing or dropping a quote changes no memory and no other quote, and uses no question. That it
+  leaves the draft alone is only tested.
+- **A printed quote is called real just when its little extra is on the real sticker,** and a quote
+  is cut just when you filed a different detail.
+- **A made-up quote is blamed on something that really happened:** somebody had that detail wrong
+  from the start, or you suggested it to that person on that day. That the quoted memory began with
+  that person is only tested.
+- **The fee counts each printed quote once,** as real or as made up, and no cut one. You get the
+  cover just when a printed quote has the rumored detail. The sums in pounds are only tested.
+
+### Secrets
+- **The opening gives nothing away** but the case's number, the rumor and what each collector saw
+  best.
+- **No command gives away a secret before the envelope is opened,** such as whether a quote is real.
+  What it prints depends only on what the opening told you, what you've typed, the answers, the day,
+  and who met and talked about which feature. The proof leaves out the prompts, and the refusal of a
+  line that isn't understood.
+
+Both of these proofs take it on trust that the game's lists of what you've been told hold nothing
+more. That's only tested, and so is sending the text to the terminal.
+
 ## What's only tested
-Besides what's named above: the notebook, the draft, the pictures, the score, the odds of the rumor
-and the mix of memories in a case.
+Besides what's named above: the notebook, the draft, the pictures, the score, the choice of the
+last paragraph, the odds of the rumor and the mix of memories in a case.
 - src/commands.tests builds sentences whose meaning is known. Each must be read as it was meant or
   be refused, and the plain ones must be understood.
 - src/model.tests plays drawn games against a plain model of the rules. It compares the replies,
