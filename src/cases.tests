@@ -4,6 +4,7 @@ import ./fixtures { unwrapped }
 import ./session { Session }
 
 const real = "file walrus stetson balloon broomstick pyramids rope"
+const about_what = `About what? Add a feature, such as "hat", or a detail, such as "crown".`
 
 // Returns what the last line prints.
 fn after(lines: [Str], case_number: Int = 7) -> Text {
@@ -279,7 +280,6 @@ test "a leading question that's put again plants its detail, and can be quoted" 
 }
 
 test "only a question that was really put is my last" {
-  about_what = `About what? Add a feature, such as "hat", or a detail, such as "crown".`
   expect after(["dev"]) == "{about_what} [Monday: 4 questions left today]"
 
   var lines: List<Str> = ["dev", "mabel ride", "notes"]
@@ -322,4 +322,32 @@ test "a name alone leaves the draft alone before the first question, and after t
   late = after(lines + ["walrus", "dev"])
   expect late.starts_with("There's no time to ask anybody.")
   expect late.contains("So far: animal walrus.")
+}
+
+test "a new question that names no topic isn't taken for my last one" {
+  var lines: List<Str> = ["mabel crown"]
+  for line in [
+    "Len, tell me about the sticker",
+    "Len, can you recall anything?",
+    "Len, did you see it?",
+    "Len, what was behind it?",
+  ] {
+    lines.push(line)
+    expect after(lines) == "{about_what} [Monday: 3 questions left today]"
+  }
+
+  ending = after(lines + [real])
+  expect ending.contains("You put the crown in Mabel's head") and ending.count("You put the") == 1
+  expect ending.contains("1 memory is now your work.")
+
+  expect after(["otto hat", "Len, what was behind it?"])
+    == "{about_what} [Monday: 3 questions left today]"
+}
+
+test "the short form still works after a line that isn't one" {
+  lines: [Str; 4] = ["mabel crown", "Len, tell me about it", "And you, Len?", "ask Iris, please"]
+  expect after(lines[..2]) == "{about_what} [Monday: 3 questions left today]"
+  expect after(lines[..3]).contains(`Len: "A crown! That's it!`)
+  expect after(lines).contains(`Iris: "Certainly not. A stetson.`)
+  expect after(lines).ends_with("[Monday: 1 question left today]")
 }
