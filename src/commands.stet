@@ -44,13 +44,13 @@ pub fn parse(line: Str, last_question: Question? = none) -> Command {
   }
 
   // A question goes to somebody who was named. If the line has a word for a feature or a detail,
-  // it's about what was named, and otherwise it's the last question, unchanged.
+  // it's about what was named. Otherwise it's the short form, and puts the last question unchanged.
   claim if succeeds and result is :ask(collector, question) {
     (any word in split_words(line) { Collector.from_name(word) == collector })
       and if any word in split_words(line) { is_topic_word(word) } {
         any word in split_words(line) { names_question(word, question) }
       } else {
-        last_question == question
+        is_short_form(split_words(line)) and last_question == question
       }
   }
 
@@ -81,6 +81,13 @@ pub fn parse(line: Str, last_question: Question? = none) -> Command {
         command => command
       }
     }
+  }
+}
+
+spec fn is_short_form(words: [Text]) -> Bool {
+  every word in words {
+    Collector.from_name(word) is not none
+      or word is "and" | "ask" | "please" | "you" | "what" | "about"
   }
 }
 

@@ -238,17 +238,22 @@ test "a doubtful question is refused" {
   expect parse("mabel, what was the fox on the ride?") fails :no_topic
 }
 
-test "a name with any filler word asks the last question again, if there is one" {
+test "a name asks the last question again, unless another word could ask something new" {
   collector = each(Collector.all)
   last = each(Question.open(:ride), Question.leading(:crown))
   name = collector.first_name
+  short_words: List<Str> = ["", name, "and", "ask", "please", "you", "what", "about"]
   for word in filler_words.words().list() + ["", name] {
-    for line in ["{word} {name}?", "{name}, {word}"] {
-      expect parse(line) fails :no_topic
-      if last is :leading(_) and word is "what" | "which" {
-        expect parse(line, last) == :doubtful_repeat(collector, :crown)
-      } else {
-        expect parse(line, last) == :ask(collector, last)
+    for other in short_words {
+      for line in ["{word} {name} {other}?", "{other} {name}, {word}"] {
+        expect parse(line) fails :no_topic
+        if not short_words.has(word) {
+          expect parse(line, last) fails :no_topic
+        } else if last is :leading(_) and (word == "what" or other == "what") {
+          expect parse(line, last) == :doubtful_repeat(collector, :crown)
+        } else {
+          expect parse(line, last) == :ask(collector, last)
+        }
       }
     }
   }
