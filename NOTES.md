@@ -1,10 +1,7 @@
 # Notes
 
 ## Open questions about the spec
-- Should `What about Len?` repeat a leading question? The ticket for the short form gives that line
-  as an example, after an open question, and makes no exception. But rule 9 says that a line with
-  "what" or "which" never leads, and the ticket doesn't name it. So rule 9 is kept: after
-  `mabel crown`, that line is refused at no cost, while `len` and `And Len?` suggest the crown.
+None.
 
 ## Rules that must always hold
 1. An open question never plants a detail. It changes nothing in anybody's head.
@@ -26,6 +23,7 @@
 13. A question that's put by the short form does just what it would have done if I had typed it in
     full.
 14. Only a question that's really put changes which one is my last.
+15. A line that names no detail never plants one, unless it's the short form.
 
 ## Other rules that a player would notice
 - The editor's rumor is true in about one case in four.
@@ -55,12 +53,12 @@
 - A line with an unknown word is refused, and costs no question. So is a question with two
   collectors or two topics, or one that only points from a feature to something unnamed, as "what
   was under the hat?" does. In "what was the animal holding?", the animal isn't a second topic.
-- The short form is a line with one collector's name, even twice, and otherwise only filler words.
-  It puts the last question, from any day, to that collector, who may be the one just asked. Before
-  the first question it gets "About what?", and after the sixteenth "There's no time to ask
-  anybody." Neither touches the draft.
-- A line with any word for a feature isn't the short form, even if that word isn't a topic. So
-  "Len, what did the animal have?" gets "About what?"
+- The short form is a line with one collector's name, even twice, and no other words but "and",
+  "ask", "please", "you", "what" and "about". It puts the last question, from any day, to that
+  collector, who may be the one just asked. Before the first question it gets "About what?", and
+  after the sixteenth "There's no time to ask anybody." Neither touches the draft.
+- Any other line that has one name and no topic gets "About what?", even after the sixteenth
+  question. So does "Len, what did the animal have?", where the animal isn't a topic.
 - A line that's refused for having "what" or "which", when it names a detail or would repeat a
   leading question, leaves the draft alone. If there's another reason to refuse it, such as that no
   time is left, the player is given that one.

@@ -26,10 +26,11 @@ A question that names a detail is a leading one. If it also has the word "what" 
 `Mabel, what was under the crown?` does, it's refused at no cost. Type `mabel crown` to suggest the
 detail, or ask without naming it.
 
-A line with one collector's name, and nothing else but filler words, puts your last question to that
-collector, just as if you had typed it in full. That's the latest one that was really put, on any
-day. `What about Len?` repeats an open question too, but since it has the word "what", it's refused
-after a leading one.
+The short form is one collector's name, with no other words but "and", "ask", "please", "you", "what"
+and "about". It puts your last question to that collector, just as if you had typed it in full.
+That's the latest one that was really put, on any day. `What about Len?` repeats an open question
+too, but since it has the word "what", it's refused after a leading one. A line with any other word,
+such as `Len, did you see it?`, has to name a feature or a detail.
 
 Until your description has all six features, each prompt shows it so far, and you can change a
 detail by naming another. It's filed as soon as it has all six.
@@ -66,8 +67,7 @@ The total is never below 0.
 Two jobs are only tested, and every rule below relies on them:
 - Reading what you type, apart from the first two rules. The game goes by key words, so it can
   misread a sentence. Below, a question is "open" or "leading" as the game read it, which may not be
-  as you meant it. After `mabel crown`, `Len, tell me about the sticker` counts as the short form,
-  and plants the crown in Len's head. To be sure of an open question, name a feature and no detail.
+  as you meant it. To be sure of an open question, name a feature and no detail.
 - Putting the results into words: the replies, the refusals, the quotes and the whole ending, with
   its names and days.
 
@@ -75,8 +75,9 @@ Two jobs are only tested, and every rule below relies on them:
 - **A line with the word "what" or "which" is never put as a leading question,** even in the short
   form. Splitting the line into words is only tested.
 - **A question is one that your line named, or else your last one, unchanged.** It's your last one
-  if the line names no feature or detail, and it always goes to somebody whom the line names. It's
-  only tested that a line which names a detail is never put as an open question.
+  only in the short form, so no other line suggests a detail that it doesn't name. It always goes to
+  somebody whom the line names. It's only tested that a line which names a detail is never put as an
+  open question.
 - **The short form does just what the full one does.** Two lines that are read as the same question
   print the same text, and leave the same game, draft and quotes.
 - **Your last question is the latest one that was really put.** No other line changes it.

@@ -64,8 +64,9 @@ pub fn help(edit page: Page) {
     refused or isn't understood costs nothing.
     """)
   page.paragraph("""
-    A name alone costs a question, like any other. "What about Dev?" works too, but only if your
-    last question was an open one.
+    A name alone costs a question, like any other. It may have "and", "ask", "please", "you", "what"
+    and "about" with it, and no other word. So "What about Dev?" works too, but only if your last
+    question was an open one.
     """)
   page.paragraph("""
     A leading question may jog a weak memory, or replace it for good, and both sound the same. So

@@ -36,7 +36,7 @@ const filler_words = """
   think to under was wasn were weren what whether which with you your
   """
 
-// A line that only names a collector is read as asking them `last_question`.
+// The short form, such as "And Len?", is read as asking that collector `last_question`.
 pub fn parse(line: Str, last_question: Question? = none) -> Command {
   // A line that asks "what" or "which" is never put as a leading question.
   claim if succeeds and result is :ask(_, :leading(_)) {
@@ -70,10 +70,11 @@ pub fn parse(line: Str, last_question: Question? = none) -> Command {
     }
     else => {
       found = find_keywords(words)
-      match found.command(last_question) {
+      is_short = words.all(word => fits_short_form(word))
+      match found.command(if is_short { last_question } else { none }) {
         // "What about Len?" after a leading question, or "What was under the crown?"
         :ask(collector, :leading(detail))
-          if words.any(word => word is "what" | "which") => if found.has_only_names() {
+          if words.any(word => word is "what" | "which") => if is_short {
             :doubtful_repeat(collector, detail)
           } else {
             :doubtful(collector, detail)
@@ -100,6 +101,12 @@ spec fn names_question(word: Str, question: Question) -> Bool {
     :open(feature) => feature_named(word) == feature
     :leading(detail) => detail_named(word) == detail
   }
+}
+
+// Any other filler word could ask something new, as "Len, did you see it?" does.
+fn fits_short_form(word: Str) -> Bool {
+  Collector.from_name(word) is not none
+    or word is "about" | "and" | "ask" | "please" | "what" | "you"
 }
 
 // Unlike a question, this takes each word for a feature as it stands, so "on the hat" is the hat.
@@ -141,7 +148,6 @@ type Keywords {
   collectors: List<Collector> = [],
   features: List<Feature> = [],
   details: List<Detail> = [],
-  has_feature_word: Bool = false,  // even one that isn't a topic, and so isn't in `features`
 }
 
 spec fn Keywords.are_from(self, words: [Text]) -> Bool {
@@ -154,7 +160,6 @@ spec fn Keywords.are_from(self, words: [Text]) -> Bool {
     and (every feature in @features {
       any word in words { feature_named(word) == feature }
     })
-    and @has_only_names() == every word in words { not is_topic_word(word) }
 }
 
 fn find_keywords(words: [Text]) -> Keywords {
@@ -172,7 +177,6 @@ fn find_keywords(words: [Text]) -> Keywords {
       (before, after) = (words[..index], words[index + 1..])
       if points_elsewhere(before, word, after) { fail Confusion.no_topic }
       if not just_means_it(before, word, after) { found.features.push_unique(feature) }
-      found.has_feature_word = true
     } else if not filler_words.words().has(word) {
       fail Confusion.unknown_word(word)
     }
@@ -249,18 +253,14 @@ table feature_named(word: Str) -> Feature? {
   else                                        => none
 }
 
-fn Keywords.command(self, last_question: Question?) -> Command {
+fn Keywords.command(self, repeated: Question?) -> Command {
   match @collectors[..] {
-    [collector] if @has_only_names() and last_question is some(question) =>
-      :ask(collector, question)
-    [collector] => :ask(collector, @question())
+    [collector] => :ask(collector, repeated else @question())
     [] if not @details.is_empty() => :details(@one_detail_per_feature())
     [] => fail Confusion.no_collector
     else => fail Confusion.several_collectors
   }
 }
-
-fn Keywords.has_only_names(self) -> Bool { @details.is_empty() and not @has_feature_word }
 
 fn Keywords.question(self) -> Question {
   // A question is only leading if the player named that very detail.

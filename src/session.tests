@@ -134,6 +134,7 @@ test "help shows the short form, and the opening doesn't" {
   expect not unwrapped(session.opening(1)).contains("last question")
   text = unwrapped(session.respond("help"))
   expect text.contains(`dev put your last question to Dev, as does "And Dev?"`)
+  expect text.contains(`It may have "and", "ask", "please", "you", "what" and "about" with it`)
   expect text.contains(`"What about Dev?" works too, but only if your last question was an open`)
 }
 
@@ -258,7 +259,7 @@ test "a line about quotes costs nothing and leaves the draft alone, at every pro
   }
 }
 
-test "a line with what or which doesn't repeat a leading question, and says why" {
+test "a line with what doesn't repeat a leading question, and says why" {
   var session = Session.new(fox_deal())
   asked = each(1, 4, 15, 16)
   for _ in 0..asked { _ = session.respond("mabel crown") }
@@ -275,7 +276,8 @@ test "a line with what or which doesn't repeat a leading question, and says why"
   }
 
   before = copy session
-  text = unwrapped(session.respond(each("What about Len?", "Len, which one?", "len, WHAT’S that")))
+  text =
+    unwrapped(session.respond(each("What about Len?", "Len, what?", "and len, WHAT about you")))
   expect session == before
   expect text == "{refusal} {unwrapped(session.respond(""))}"
 }
@@ -284,7 +286,7 @@ test "the short form does just what the full one does, whatever comes between" (
   var rng = random.new(seed)
   var short = Session.new(Deal.new(seed))
   var full = Session.new(Deal.new(seed))
-  asides: [Str; 16] = [
+  asides: [Str; 19] = [
     "",
     "notes",
     "help",
@@ -301,6 +303,9 @@ test "the short form does just what the full one does, whatever comes between" (
     "len, what fez?",
     "Len, was it under the hat?",
     "Len, what did the animal have?",
+    "Was it, Len?",
+    "Len, which one?",
+    "len, WHAT’S that",
   ]
 
   for (first, question) in drawn_questions(edit rng) {
@@ -309,7 +314,7 @@ test "the short form does just what the full one does, whatever comes between" (
     for _ in 0..rng.below(4) {
       for aside in rng.sample(asides, rng.below(4)) { pairs.push((aside, aside)) }
       next = Collector.all[rng.below(5)]
-      opening = ["", "And", "ask", "Was it,"][rng.below(4)]
+      opening = ["", "And", "ask", "And you, please,"][rng.below(4)]
       pairs.push(("{opening} {next.first_name}?", typed(next, question)))
     }
 
