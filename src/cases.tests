@@ -351,3 +351,38 @@ test "the short form still works after a line that isn't one" {
   expect after(lines).contains(`Iris: "Certainly not. A stetson.`)
   expect after(lines).ends_with("[Monday: 1 question left today]")
 }
+
+test "a question with \"anything\" in it doesn't suggest the detail that it mentions" {
+  lines: [Str; 3] = [
+    "Len, was there anything under the crown?",
+    "Len, do you remember anything about the hat?",
+    real,
+  ]
+
+  expect after(lines[..1])
+    == [
+      `That names the crown, so it would be a leading question. Type "len crown" to suggest it,`,
+      "or ask without naming it. [Monday: 4 questions left today]",
+    ].join(" ")
+  expect after(lines[..2]).contains("Ooh, something with a brim. You know the sort of thing.")
+  expect after(lines).contains("You put nothing into anybody's head.")
+}
+
+test "stars or waves that are somewhere else aren't suggested as the border" {
+  lines: [Str; 5] = [
+    "Len, were there stars behind it?",
+    "Mabel, was it on the waves?",
+    "Len, were there stars around it?",
+    "Mabel, were there waves on the border?",
+    "Len, was the moon behind it?",
+  ]
+
+  waiting = "[Monday: 4 questions left today]"
+  expect after(lines[..1])
+    == `That would suggest a border of stars. Type "len stars" if you mean that. ` + waiting
+  expect after(lines[..2])
+    == `That would suggest a border of waves. Type "mabel waves" if you mean that. ` + waiting
+  expect after(lines[..3]).contains(`Len: "Stars! That's it!`)
+  expect after(lines[..4]).contains(`Mabel: "Waves, yes!`)
+  expect after(lines).contains(`Len: "The moon! That's it!`)
+}
