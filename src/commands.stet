@@ -38,9 +38,17 @@ const filler_words = """
 
 // The short form, such as "And Len?", is read as asking that collector `last_question`.
 pub fn parse(line: Str, last_question: Question? = none) -> Command {
-  // A line that asks "what" or "which" is never put as a leading question.
+  // A line with "what", "which" or "anything" is never put as a leading question.
   claim if succeeds and result is :ask(_, :leading(_)) {
-    every word in split_words(line) { word != "what" and word != "which" }
+    every word in split_words(line) { word != "what" and word != "which" and word != "anything" }
+  }
+
+  // A line that could put its detail somewhere else suggests a border only if it mentions one.
+  claim if succeeds and result is :ask(_, :leading(detail)) and detail.feature == :border {
+    (any word in split_words(line) { word is "border" | "edge" | "frame" })
+      or every word in split_words(line) {
+        word is not "behind" | "by" | "in" | "on" | "over" | "under" | "with"
+      }
   }
 
   // A question goes to somebody who was named. If the line has a word for a feature or a detail,

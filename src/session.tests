@@ -91,21 +91,32 @@ test "asking about the star of the sticker doesn't plant a border of stars" {
     .contains("You put nothing into anybody's head.")
 }
 
-test "a line that names a detail suggests it, unless it asks what or which" (seed: Int) {
+test "a line that names a detail suggests it, unless it may only mention it" (seed: Int) {
   var rng = random.new(seed), session = Session.new(fox_deal())
-  (collector, detail) = (Collector.all[rng.below(5)], Detail.all[rng.below(36)])
+  collector = Collector.all[rng.below(5)]
+  feature = each(Feature.all[rng.below(5)], :border)
+  detail = feature.random_detail(edit rng)
   asked = each(0, 3, 15, 16)
   for _ in 0..asked { _ = session.respond("len hat") }
   if rng.chance(0.5) { _ = session.respond("file fox") }
 
-  asking_word = each("what", "WHAT", "What's", "what’s", "(which)", "Which?", "whether", "")
-  fillers = "was it the a behind under about with do you think".words().list()
-  var words = rng.sample(fillers, rng.below(6)) + [collector.first_name, detail.name, asking_word]
+  asking_word =
+    each("what", "WHAT", "What's", "what’s", "(which)", "Which?", "Anything", "whether", "any", "")
+  is_asking = asking_word is not "whether" | "any" | ""
+  fillers = "was it the a around at about do you think".words().list()
+  places = rng.sample("behind by in on over under with".words().list(), rng.below(3))
+  border_words = rng.sample(
+    "border edge frame".words().list(),
+    if feature == :border { rng.below(2) } else { 0 },
+  )
+  is_elsewhere = feature == :border and not places.is_empty() and border_words.is_empty()
+  var words = rng.sample(fillers, rng.below(6)) + places + border_words
+  words += [collector.first_name, detail.name, asking_word]
   rng.shuffle(edit words)
 
   before = copy session
   text = unwrapped(session.respond(words.join(" ")))
-  if asked < 16 and asking_word is "whether" | "" {
+  if asked < 16 and not is_asking and not is_elsewhere {
     latest = session.game.exchanges[asked]
     expect (latest.collector, latest.question) == (collector, :leading(detail))
     return
@@ -113,10 +124,15 @@ test "a line that names a detail suggests it, unless it asks what or which" (see
 
   refusal: Text = if asked == 16 {
     "There's no time to ask anybody."
-  } else {
+  } else if is_asking {
     [
       "That names the {detail.name}, so it would be a leading question.",
       "Type \"{collector.name} {detail.name}\" to suggest it, or ask without naming it.",
+    ].join(" ")
+  } else {
+    [
+      "That would suggest a border of {detail.name}.",
+      "Type \"{collector.name} {detail.name}\" if you mean that.",
     ].join(" ")
   }
 
