@@ -16,7 +16,7 @@ None.
    what each collector saw best, their answers, and who met and talked about which feature.
 8. The ending says that I put nothing into anybody's head only if I planted nothing and confirmed no
    mistake.
-9. A line with "what" or "which" in it is never put as a leading question.
+9. A line with "what", "which" or "anything" in it is never put as a leading question.
 10. I can only quote what that collector really said to me, and quoting changes nobody's memory.
 11. A printed quote is called real just when its little extra is on the real sticker.
 12. Until the envelope is opened, nothing about a quote gives away whether it's real.
@@ -24,6 +24,7 @@ None.
     full.
 14. Only a question that's really put changes which one is my last.
 15. A line that names no detail never plants one, unless it's the short form.
+16. A refused line changes no memory, draft, quote or count of questions.
 
 ## Other rules that a player would notice
 - The editor's rumor is true in about one case in four.
@@ -59,9 +60,9 @@ None.
   after the sixteenth "There's no time to ask anybody." Neither touches the draft.
 - Any other line that has one name and no topic gets "About what?", even after the sixteenth
   question. So does "Len, what did the animal have?", where the animal isn't a topic.
-- A line that's refused for having "what" or "which", when it names a detail or would repeat a
-  leading question, leaves the draft alone. If there's another reason to refuse it, such as that no
-  time is left, the player is given that one.
+- A line may be refused for having "what", "which" or "anything", or for a border that may be meant
+  as something else, in that order. If there's another reason to refuse it, such as that no time is
+  left, the player is given that one.
 - A detail may be typed in the singular or the plural, except that "star", "heart" and "wave" are
   unknown words. An open question could mean something else by them.
 - A description needs all six features, and is filed as soon as it has them. Until then, naming

@@ -22,9 +22,11 @@ The magazine pays for what you got right, and for quotes.
 | `file` or `file fox fez banjo canoe moon rope` | write your description, and open the envelope |
 | `quit` | leave it sealed |
 
-A question that names a detail is a leading one. If it also has the word "what" or "which", as
-`Mabel, what was under the crown?` does, it's refused at no cost. Type `mabel crown` to suggest the
-detail, or ask without naming it.
+A question that names a detail is a leading one, with two exceptions. Both are refused at no cost,
+and you can then type `len crown` or `len stars` to suggest the detail.
+- It also has the word "what", "which" or "anything", as `Len, what was under the crown?` does.
+- It would suggest a border, and has "behind", "by", "in", "on", "over", "under" or "with", but not
+  "border", "edge" or "frame". `Len, were there stars behind it?` may well mean the sky.
 
 The short form is one collector's name, with no other words but "and", "ask", "please", "you", "what"
 and "about". It puts your last question to that collector, just as if you had typed it in full.
@@ -65,15 +67,17 @@ The total is never below 0.
 
 ## What's proved
 Two jobs are only tested, and every rule below relies on them:
-- Reading what you type, apart from the first two rules. The game goes by key words, so it can
+- Reading what you type, apart from the first three rules. The game goes by key words, so it can
   misread a sentence. Below, a question is "open" or "leading" as the game read it, which may not be
   as you meant it. To be sure of an open question, name a feature and no detail.
 - Putting the results into words: the replies, the refusals, the quotes and the whole ending, with
   its names and days.
 
 ### Questions
-- **A line with the word "what" or "which" is never put as a leading question,** even in the short
-  form. Splitting the line into words is only tested.
+- **A line with the word "what", "which" or "anything" is never put as a leading question,** even in
+  the short form. Splitting the line into words is only tested.
+- **A line with "behind", "by", "in", "on", "over", "under" or "with" never suggests a border,**
+  unless it has a word for the border too.
 - **A question is one that your line named, or else your last one, unchanged.** It's your last one
   only in the short form, so no other line suggests a detail that it doesn't name. It always goes to
   somebody whom the line names. It's only tested that a line which names a detail is never put as an

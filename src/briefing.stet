@@ -60,8 +60,10 @@ pub fn help(edit page: Page) {
   page.item("  quit          ", "give up the story")
   page.paragraph("""
     You can ask in a sentence, as in "Len, what was it riding?" Any question that names a detail
-    is a leading one, so it's refused if it also has the word "what" or "which". A line that's
-    refused or isn't understood costs nothing.
+    is a leading one, so it's refused if it also has the word "what", "which" or "anything". One
+    that would suggest a border is refused if it has "behind", "by", "in", "on", "over", "under" or
+    "with", unless it also says "border", "edge" or "frame". A line that's refused or isn't
+    understood costs nothing.
     """)
   page.paragraph("""
     A name alone costs a question, like any other. It may have "and", "ask", "please", "you", "what"

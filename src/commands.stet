@@ -8,6 +8,7 @@ pub type Command =
   | ask(Collector, Question)
   | doubtful(Collector, Detail)  // a question that names a detail, but may not mean to suggest it
   | doubtful_repeat(Collector, Detail)  // the same, where it's the last question that names it
+  | doubtful_border(Collector, Detail)  // the same, where the detail may not be meant as the border
   | file(List<Detail>)
   | details(List<Detail>)  // a line with only details on it, which fills in the description
   | quote(Collector, Feature)
@@ -76,20 +77,7 @@ pub fn parse(line: Str, last_question: Question? = none) -> Command {
       found = find_keywords(words[1..])
       :file(found.one_detail_per_feature())
     }
-    else => {
-      found = find_keywords(words)
-      is_short = words.all(word => fits_short_form(word))
-      match found.command(if is_short { last_question } else { none }) {
-        // "What about Len?" after a leading question, or "What was under the crown?"
-        :ask(collector, :leading(detail))
-          if words.any(word => word is "what" | "which") => if is_short {
-            :doubtful_repeat(collector, detail)
-          } else {
-            :doubtful(collector, detail)
-          }
-        command => command
-      }
-    }
+    else => sentence_command(words, last_question)
   }
 }
 
@@ -109,6 +97,26 @@ spec fn names_question(word: Str, question: Question) -> Bool {
     :open(feature) => feature_named(word) == feature
     :leading(detail) => detail_named(word) == detail
   }
+}
+
+fn sentence_command(words: [Text], last_question: Question?) -> Command {
+  is_short = words.all(word => fits_short_form(word))
+  command = find_keywords(words).command(if is_short { last_question } else { none })
+  :ask(collector, :leading(detail)) = command else return command
+
+  // "What about Len?" after a leading question, or "Was there anything under the crown?"
+  if words.any(word => word is "what" | "which" | "anything") {
+    return if is_short { :doubtful_repeat(collector, detail) } else { :doubtful(collector, detail) }
+  }
+
+  // "Were there stars behind it?"
+  if detail.feature == :border
+      and words.any(word => is_place(word) and word != "around")
+      and not words.any(word => feature_named(word) == :border) {
+    return :doubtful_border(collector, detail)
+  }
+
+  command
 }
 
 // Any other filler word could ask something new, as "Len, did you see it?" does.

@@ -74,9 +74,12 @@ test "a sentence is leading only if it names a detail, and goes to the person na
     command is some(:ask(asked, :open(_))) and asked == collector
   }
 
+  is_elsewhere = places.any(place => place != "around" and leading.has(place))
   expect parse(leading.join(" "))
-    == if leading.has("what") or leading.has("which") {
+    == if leading.has("what") or leading.has("which") or leading.has("anything") {
       :doubtful(collector, detail)
+    } else if detail.feature == :border and is_elsewhere {
+      :doubtful_border(collector, detail)
     } else {
       :ask(collector, :leading(detail))
     }

@@ -97,13 +97,17 @@ spec fn has_one_more(before: Game, after: Game, collector: Collector, question: 
 
 fn Session.obey(edit self, edit page: Page, command: Command) {
   match command {
-    :ask(_, _) | :doubtful(_, _) | :doubtful_repeat(_, _) if @questions_left_today() == 0 =>
-      page.paragraph("There's no time to ask anybody.")
+    :ask(_, _) | :doubtful(_, _) | :doubtful_repeat(_, _) | :doubtful_border(_, _)
+      if @questions_left_today() == 0 => page.paragraph("There's no time to ask anybody.")
     :ask(collector, question) => @interview(edit page, collector, question)
     :doubtful(collector, detail) => page.paragraph(doubt(collector, detail))
     :doubtful_repeat(collector, detail) => page.paragraph("""
       Your last question was "{voices.question_text(:leading(detail))}"
       {doubt(collector, detail)}
+      """)
+    :doubtful_border(collector, detail) => page.paragraph("""
+      That would suggest a border of {detail.name}.
+      Type "{collector.name} {detail.name}" if you mean that.
       """)
     :file(details) => @add_to_draft(edit page, details)
     :details(details) if @phase is :filing(_) => @add_to_draft(edit page, details)

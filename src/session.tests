@@ -140,9 +140,10 @@ test "a line that names a detail suggests it, unless it may only mention it" (se
   expect text == "{refusal} {unwrapped(session.respond(""))}"
 }
 
-test "help gives the rule about what and which" {
-  expect unwrapped(Session.new(fox_deal()).respond("help"))
-    .contains(`is a leading one, so it's refused if it also has the word "what" or "which".`)
+test "help says when a question that names a detail is refused" {
+  text = unwrapped(Session.new(fox_deal()).respond("help"))
+  expect text.contains(`so it's refused if it also has the word "what", "which" or "anything".`)
+  expect text.contains(`"behind", "by", "in", "on", "over", "under" or "with", unless`)
 }
 
 test "help shows the short form, and the opening doesn't" {
