@@ -386,3 +386,21 @@ test "stars or waves that are somewhere else aren't suggested as the border" {
   expect after(lines[..4]).contains(`Mabel: "Waves, yes!`)
   expect after(lines).contains(`Len: "The moon! That's it!`)
 }
+
+test "a question or a denial at a Which prompt doesn't file my description" {
+  var lines: List<Str> = ["file walrus stetson balloon broomstick pyramids"]
+  waiting = [
+    "BORDER You haven't asked.",
+    "So far: animal walrus, hat stetson, prop balloon, ride broomstick, backdrop pyramids.",
+    "To change one, name another. [Which border? stars, hearts, waves, zigzags, chains, rope]",
+  ].join(" ")
+
+  for line in ["What was behind the rope?", "It wasn't rope", "rope?", "file rope?"] {
+    lines.push(line)
+    expect after(lines) == "To ask, name a collector. To answer, type just the detail. {waiting}"
+  }
+
+  expect after(lines + ["notes?"]) == after(lines + ["notes"])
+  expect after(lines + ["notes?"]).contains("HAT You haven't asked.")
+  expect after(lines + ["notes?", "It was rope"]).contains("You got 6 of 6 right")
+}
