@@ -17,7 +17,23 @@ fn prompt_for(draft: Draft, asked: Feature) -> Text {
   "So far: {shown.join(", ")}. To change one, name another. {which}"
 }
 
-test "every prompt shows the whole draft, and just that and the last line is filed" (seed: Int) {
+// Lines that name these details, but ask about them or deny them.
+fn non_answers(names: Str) -> List<Text> {
+  [
+    "{names}?",
+    "? {names}",
+    "was it {names}? Perhaps",
+    "What was behind the {names}",
+    "WHAT’S under the {names}",
+    "{names}, or which",
+    "it wasn't {names}",
+    "there WEREN'T {names}",
+    "it didn’t have {names}",
+    "{names}, couldn't it be",
+  ]
+}
+
+test "every prompt shows the whole draft, and just that and the last answer is filed" (seed: Int) {
   var rng = random.new(seed), session = Session.new(fox_deal()), draft = Draft()
 
   // The form opens by choice, or because the last question has been asked.
@@ -26,13 +42,25 @@ test "every prompt shows the whole draft, and just that and the last line is fil
   while first_missing(draft) is some(asked) {
     details = rng.sample(Feature.all, rng.below(4)).map(each => each.random_detail(edit rng))
     names = details.map(detail => detail.name).join(" ")
-    asides: [Str; 7] = ["", "file", "help", "notes", "sombrero", "fox cat", "len, what fez?"]
+    asides: [Str; 11] = [
+      "", "file", "help", "notes", "sombrero", "fox cat", "len, what fez?", "file?", "file what",
+      "fox or cat?", "it isn't rope",
+    ]
     line: Text = if details.is_empty() {
-      asides[rng.below(7)]
-    } else if rng.chance(0.3) {
-      "file {names}"
+      asides[rng.below(asides.size)]
     } else {
-      names
+      ["", "file ", "it was ", "I think that it's "][rng.below(4)] + names
+    }
+
+    if not details.is_empty() {
+      before = copy session
+      refusal = "To ask, name a collector. To answer, type just the detail."
+      waiting = unwrapped(session.respond(""))
+      for non_answer in non_answers(names) {
+        opening = if rng.chance(0.3) { "file " } else { "" }
+        expect unwrapped(session.respond(opening + non_answer)) == "{refusal} {waiting}"
+        expect session == before
+      }
     }
 
     page = session.respond(line)
@@ -43,6 +71,7 @@ test "every prompt shows the whole draft, and just that and the last line is fil
     notice = "That doesn't name the {asked.name}, but it's now in your description."
     expect text.count("That doesn't name") == if is_beside_the_point { 1 } else { 0 }
     expect text.starts_with(notice) == is_beside_the_point
+    expect not text.contains("To ask, name a collector.")
     expect page.lines.all(row => row.size <= 78)
     expect session.is_over() == (draft.size == 6)
 
@@ -61,4 +90,11 @@ test "every prompt shows the whole draft, and just that and the last line is fil
       }
     }
   }
+}
+
+test "before any Which prompt, a question is read as it would be without its question mark" {
+  line = each("rope", "file rope", "file fox fez banjo canoe moon rope")
+  var one = Session.new(fox_deal()), other = Session.new(fox_deal())
+  expect one.respond("{line}?").lines == other.respond(line).lines
+  expect one == other
 }
