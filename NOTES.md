@@ -70,6 +70,9 @@ None.
 - A draft that isn't empty is shown just above every "Which" prompt, in the features' order. A line
   typed there that gives details, but none for the feature asked about, is first told so. That
   includes a line that begins with "file", and one that repeats what the draft already has.
+- At a "Which" prompt, a question or a denial gets "To ask, name a collector" only if it would have
+  given details. So `file?` is just `file`, and `fox or cat?` gets "One thing at a time". At any
+  other prompt, `file rope?` is `file rope`.
 - A line that chooses or drops a quote begins with "quote" or "unquote". The rest may come in any
   order, and has to name just one feature, with one collector for "quote" and none for "unquote".
   Every word for a feature or a detail counts, so "on the hat" is the hat, "crown or fez" is the hat

@@ -35,7 +35,9 @@ too, but since it has the word "what", it's refused after a leading one. A line 
 such as `Len, did you see it?`, has to name a feature or a detail.
 
 Until your description has all six features, each prompt shows it so far, and you can change a
-detail by naming another. It's filed as soon as it has all six.
+detail by naming another. It's filed as soon as it has all six. So at a "Which" prompt, a line that
+would give details is refused if it has a question mark, "what", "which" or "n't", even if it begins
+with "file".
 
 Here is `mabel crown` in case 7. Until you asked, she had never thought of a crown.
 

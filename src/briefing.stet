@@ -71,6 +71,10 @@ pub fn help(edit page: Page) {
     question was an open one.
     """)
   page.paragraph("""
+    At a "Which" prompt, type just the detail. It's refused if the line has a question mark, "what",
+    "which" or "n't".
+    """)
+  page.paragraph("""
     A leading question may jog a weak memory, or replace it for good, and both sound the same. So
     a "no" tells you more than a "yes". Some people were also wrong to begin with, and in the
     evenings they all compare notes.

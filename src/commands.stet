@@ -29,6 +29,7 @@ pub type Confusion =
   | no_topic
   | several_topics
   | unclear_quote
+  | not_an_answer
 
 const filler_words = """
   a about an and any anything are around ask at be behind by can could couldn did didn do does had
@@ -38,7 +39,8 @@ const filler_words = """
   """
 
 // The short form, such as "And Len?", is read as asking that collector `last_question`.
-pub fn parse(line: Str, last_question: Question? = none) -> Command {
+// `is_filing` says that the line was typed at a "Which" prompt.
+pub fn parse(line: Str, last_question: Question? = none, is_filing: Bool = false) -> Command {
   // A line with "what", "which" or "anything" is never put as a leading question.
   claim if succeeds and result is :ask(_, :leading(_)) {
     every word in split_words(line) { word != "what" and word != "which" and word != "anything" }
@@ -64,7 +66,7 @@ pub fn parse(line: Str, last_question: Question? = none) -> Command {
   }
 
   words = split_words(line)
-  match words.map(word => word[..])[..] {
+  command = match words.map(word => word[..])[..] {
     [] => :nothing
     ["notes"] | ["notebook"] => :notes
     ["people"] | ["who"] => :people
@@ -79,6 +81,12 @@ pub fn parse(line: Str, last_question: Question? = none) -> Command {
     }
     else => sentence_command(words, last_question)
   }
+
+  if is_filing and command.gives_details() and asks_or_denies(line, words) {
+    fail Confusion.not_an_answer
+  }
+
+  command
 }
 
 spec fn is_short_form(words: [Text]) -> Bool {
@@ -123,6 +131,19 @@ fn sentence_command(words: [Text], last_question: Question?) -> Command {
 fn fits_short_form(word: Str) -> Bool {
   Collector.from_name(word) is not none
     or word is "about" | "and" | "ask" | "please" | "what" | "you"
+}
+
+fn Command.gives_details(self) -> Bool {
+  match self {
+    :file(details) | :details(details) => not details.is_empty()
+    else => false
+  }
+}
+
+fn asks_or_denies(line: Str, words: [Text]) -> Bool {
+  line.has('?')
+    or words.any(word => word is "what" | "which")
+    or line.lower_ascii().replace("’", "'").contains("n't")
 }
 
 // Unlike a question, this takes each word for a feature as it stands, so "on the hat" is the hat.

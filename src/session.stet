@@ -33,6 +33,8 @@ pub fn Session.new(take deal: Deal) -> Session {
 
 pub fn Session.is_over(self) -> Bool { @phase is :over }
 
+fn Session.is_filing(self) -> Bool { @phase is :filing(_) }
+
 pub fn Session.opening(self, case_number: Int) -> Page {
   var page = Page()
   briefing.opening(edit page, @game.deal.leads(), case_number)
@@ -42,9 +44,10 @@ pub fn Session.opening(self, case_number: Int) -> Page {
 
 pub fn Session.respond(edit self, line: Str) -> Page {
   spec last = (old @game).last_question()
+  spec is_filing = (old self).is_filing()
 
   // A question is put just as it was read, if there's time. No other line touches the game.
-  claim if commands.parse(line, last) returns :ask(collector, question)
+  claim if commands.parse(line, last, is_filing) returns :ask(collector, question)
       and (old self).questions_left_today() != 0 {
     has_one_more(old @game, @game, collector, question)
   } else {
@@ -52,7 +55,7 @@ pub fn Session.respond(edit self, line: Str) -> Page {
   }
 
   // Only a question that's really put changes which one is the last.
-  claim if commands.parse(line, last) returns :ask(_, question)
+  claim if commands.parse(line, last, is_filing) returns :ask(_, question)
       and (old self).questions_left_today() != 0 {
     @game.last_question() == question
   } else {
@@ -60,7 +63,8 @@ pub fn Session.respond(edit self, line: Str) -> Page {
   }
 
   // An open question changes no memory, though the day's last brings on the evening's chats.
-  claim if commands.parse(line, last) returns :ask(_, :open(_)) and (old @game).asked_today() != 3 {
+  claim if commands.parse(line, last, is_filing) returns :ask(_, :open(_))
+      and (old @game).asked_today() != 3 {
     every collector: Collector, feature: Feature {
       @game.memory(collector, feature) == (old @game).memory(collector, feature)
     }
@@ -69,10 +73,10 @@ pub fn Session.respond(edit self, line: Str) -> Page {
   // Only a line that chooses or drops a feature's quote changes it. A new one is from the person
   // who was named.
   claim every feature: Feature {
-    if commands.parse(line, last) returns :quote(collector, named) and named == feature {
+    if commands.parse(line, last, is_filing) returns :quote(collector, named) and named == feature {
       @quotes.on(feature)
         == (find_quote(@game.exchanges, collector, feature) else (old @quotes).on(feature))
-    } else if commands.parse(line, last) returns :unquote(named) and named == feature {
+    } else if commands.parse(line, last, is_filing) returns :unquote(named) and named == feature {
       @quotes.on(feature) is none
     } else {
       @quotes.on(feature) == (old @quotes).on(feature)
@@ -80,7 +84,7 @@ pub fn Session.respond(edit self, line: Str) -> Page {
   }
 
   var page = Page()
-  @obey(edit page, commands.parse(line, @game.last_question())) catch confusion {
+  @obey(edit page, commands.parse(line, @game.last_question(), @is_filing())) catch confusion {
     page.paragraph(explanation(confusion))
   }
 
@@ -110,7 +114,7 @@ fn Session.obey(edit self, edit page: Page, command: Command) {
       Type "{collector.name} {detail.name}" if you mean that.
       """)
     :file(details) => @add_to_draft(edit page, details)
-    :details(details) if @phase is :filing(_) => @add_to_draft(edit page, details)
+    :details(details) if @is_filing() => @add_to_draft(edit page, details)
     :details(_) => page.paragraph(explanation(:no_collector))
     :quote(collector, feature) => @quote(edit page, collector, feature)
     :unquote(feature) => {
@@ -146,6 +150,7 @@ fn explanation(confusion: Confusion) -> Text {
     :no_topic => "About what? Add a feature, such as \"hat\", or a detail, such as \"crown\"."
     :several_topics => "One thing at a time, please."
     :unclear_quote => `Try "quote mabel hat" or "unquote hat".`
+    :not_an_answer => "To ask, name a collector. To answer, type just the detail."
   }
 }
 
@@ -286,9 +291,9 @@ pub fn opening_keeps_secrets(one: Deal, other: Deal, case_number: Int) -> Bool {
 pub fn short_form_is_the_same(session: Session, line: Str, full_line: Str) -> ProofOnly<Bool> {
   claim result
 
-  last = session.game.last_question()
-  command = commands.parse(line, last) catch _ { return proof_only(true) }
-  full_command = commands.parse(full_line, last) catch _ { return proof_only(true) }
+  (last, is_filing) = (session.game.last_question(), session.is_filing())
+  command = commands.parse(line, last, is_filing) catch _ { return proof_only(true) }
+  full_command = commands.parse(full_line, last, is_filing) catch _ { return proof_only(true) }
   if command != full_command { return proof_only(true) }
 
   var one = copy session, other = copy session

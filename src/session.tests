@@ -146,6 +146,11 @@ test "help says when a question that names a detail is refused" {
   expect text.contains(`"behind", "by", "in", "on", "over", "under" or "with", unless`)
 }
 
+test "help says what's refused at a Which prompt" {
+  expect unwrapped(Session.new(fox_deal()).respond("help"))
+    .contains(`It's refused if the line has a question mark, "what", "which" or "n't".`)
+}
+
 test "help shows the short form, and the opening doesn't" {
   var session = Session.new(fox_deal())
   expect not unwrapped(session.opening(1)).contains("last question")
