@@ -404,3 +404,42 @@ test "a question or a denial at a Which prompt doesn't file my description" {
   expect after(lines + ["notes?"]).contains("HAT You haven't asked.")
   expect after(lines + ["notes?", "It was rope"]).contains("You got 6 of 6 right")
 }
+
+test "a question that points away from the hat or the head isn't spent on the hat" {
+  var lines = List<Str>()
+  for line in [
+    "Len, what was under the animal's hat?",
+    "Len, what was under a hat?",
+    "Len, what was behind its head?",
+  ] {
+    lines.push(line)
+    expect after(lines) == "{about_what} [Monday: 4 questions left today]"
+  }
+
+  for (line, reply) in [
+    (
+      "Len, what was on the animal's head?",
+      "Ooh, something with a brim. You know the sort of thing.",
+    ),
+    ("Len, was the animal on the rocket?", "A rocket! That's it!"),
+    ("Len, was the animal in a canoe?", "Get away! Who told you that? A rocket!"),
+  ] {
+    lines.push(line)
+    expect after(lines).contains("Len: \"{reply}")
+  }
+
+  expect after(lines).ends_with("[Monday: 1 question left today]")
+}
+
+test "a description may say where the animal was" {
+  lines: [Str; 4] = [
+    "file the animal in a stetson",
+    "walrus",
+    "balloon",
+    "the animal on a broomstick",
+  ]
+  expect after(lines[..1])
+    .contains("So far: hat stetson. To change one, name another. [Which animal?")
+  expect after(lines).contains("So far: animal walrus, hat stetson, prop balloon, ride broomstick.")
+  expect after(lines).contains("[Which backdrop?")
+}
