@@ -197,6 +197,60 @@ test "a sentence that only points from a feature to something unnamed is refused
   }
 }
 
+const owners: [Str; 7] = [
+  "the", "its", "that", "it's", "the animal's", "that creature’s", "the sticker's",
+]
+
+const articles: [Str; 5] = ["a", "an", "any", "one", ""]
+
+test "a sentence that points from a thing is refused, whatever it says the thing belongs to" {
+  (thing, _) = each(things[..] + [("head", Feature.hat)])
+  place = each(places)
+  for owner in owners[..] + articles[..] {
+    line = "Len, what was {place} {owner} {thing}?"
+    if (place, thing) == ("on", "head") {
+      expect parse(line) == :ask(:len, :open(:hat))
+    } else {
+      expect parse(line) fails :no_topic
+    }
+  }
+
+  for owner in owners {
+    expect parse("Len, what was {owner} {thing} {place}?") fails :no_topic
+  }
+}
+
+test "a line that names a detail is read the same with \"the animal\" before a place as with \"it\"" {
+  detail = each(Detail.all)
+  opening = each("Len, was", "Len, what was", "Len, did you see", "file", "")
+  for place in places {
+    for ending in [
+      detail.phrase,
+      "the {detail.name}",
+      "its {detail.name}, do you think",
+      "a kind of {detail.name}",
+      "a red {detail.name}",
+      "a border of {detail.name}",
+    ] {
+      meant = reading("{opening} it {place} {ending}", none)
+      for animal in ["the animal", "that creature"] {
+        expect reading("{opening} {animal} {place} {ending}", none) == meant
+      }
+    }
+  }
+}
+
+test "a detail may be placed by the head, or by a hat" {
+  expect parse("an umbrella over its head") == :details([:umbrella])
+  expect parse("file the moon behind the animal's hat") == :file([:moon])
+  expect parse("Len, was it in a hat like a fez?") == :ask(:len, :leading(:fez))
+}
+
+test "a question about the animal doesn't suggest the detail that picks it out" {
+  expect parse("Len, tell me about the animal on {each("the", "a")} rocket") fails :several_topics
+  expect parse("The rocket, Len: do you recall the animal on it?") fails :several_topics
+}
+
 test "a sentence may say \"the animal\" in place of \"it\"" {
   (before, after, question) = each(
     ("what was", " wearing?", Question.open(:hat)),
@@ -222,6 +276,7 @@ test "a plain question about one feature is understood" {
     "what was the {asked} on the sticker?",
     "what {asked} was on it?",
     "what {asked} did it have on?",
+    "did it have a {asked} on?",
     "what did the {asked} look like?",
     "tell me about its {asked}",
   )
