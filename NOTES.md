@@ -54,6 +54,11 @@ None.
 - A line with an unknown word is refused, and costs no question. So is a question with two
   collectors or two topics, or one that only points from a feature to something unnamed, as "what
   was under the hat?" does. In "what was the animal holding?", the animal isn't a second topic.
+- A line that names no detail points just as well from "a hat", "the animal's hat", plain "hat" or
+  "its head", except that "on its head" is the hat. One that names a detail, such as "an umbrella
+  over its head", isn't refused for those, though it is for "the hat" or "its hat".
+- "The animal" and a word of place are read as "it" if a detail comes later, as in "was the animal on
+  a rocket?" But "tell me about the animal on the rocket" has two topics, and is refused.
 - The short form is a line with one collector's name, even twice, and no other words but "and",
   "ask", "please", "you", "what" and "about". It puts the last question, from any day, to that
   collector, who may be the one just asked. Before the first question it gets "About what?", and

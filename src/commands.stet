@@ -202,7 +202,8 @@ spec fn Keywords.are_from(self, words: [Text]) -> Bool {
 fn find_keywords(words: [Text]) -> Keywords {
   claim if succeeds { result.are_from(words) }
 
-  var found = Keywords {}
+  last_detail = words.find_last_where(word => detail_named(word) is not none)
+  var found = Keywords {}, is_pointing = false
   for index, word in words {
     invariant found.are_from(words[..index])
 
@@ -213,12 +214,17 @@ fn find_keywords(words: [Text]) -> Keywords {
     } else if feature_named(word) is some(feature) {
       (before, after) = (words[..index], words[index + 1..])
       if points_elsewhere(before, word, after) { fail Confusion.no_topic }
-      if not just_means_it(before, word, after) { found.features.push_unique(feature) }
+      if is_landmark(before, word, after) { is_pointing = true }
+      is_before_detail = last_detail is some(at) and index < at
+      if not just_means_it(before, word, after, is_before_detail) {
+        found.features.push_unique(feature)
+      }
     } else if not filler_words.words().has(word) {
       fail Confusion.unknown_word(word)
     }
   }
 
+  if is_pointing and found.details.is_empty() { fail Confusion.no_topic }
   found
 }
 
@@ -230,30 +236,58 @@ fn points_elsewhere(before: [Text], word: Str, after: [Text]) -> Bool {
     return true
   }
 
-  is_animal = feature_named(word) == :animal
-  is_object = word is "hat" | "prop" | "ride" | "vehicle"
-  if not (is_animal or is_object) or not is_determiner(before.last() else "") { return false }
-
-  // "What was under the hat?"
-  if is_object and ends_with_place(before) { return true }
-
-  // "What was the animal on?", but not "what was the animal on the sticker?"
-  beyond = after.get(1) else ""
-  is_place(after.first() else "") and beyond != "it" and not is_determiner(beyond)
-}
-
-// In "what was the animal holding?" and "what hat was on the animal?", the animal isn't a topic.
-fn just_means_it(before: [Text], word: Str, after: [Text]) -> Bool {
-  next = after.first() else ""
-  feature_named(word) == :animal
+  // "What was under the hat?" or "what was the hat on?"
+  is_object(word)
     and is_determiner(before.last() else "")
-    and (ends_with_place(before) or is_verb(next) or next is "had" | "has" | "have" | "s")
+    and (place_before(before) is not none or starts_with_open_place(after))
 }
 
-// Whether the words end as "under the" does.
-fn ends_with_place(words: [Text]) -> Bool {
-  words.last_items(2) is [place, determiner] and is_place(place) and is_determiner(determiner)
+// Whether a word says where something else is. That's in order if the line names the other thing,
+// as "an umbrella over its head" and "the animal on a rocket" do.
+fn is_landmark(before: [Text], word: Str, after: [Text]) -> Bool {
+  is_animal = feature_named(word) == :animal
+  if not (is_animal or is_object(word) or word == "head") { return false }
+
+  previous = before.last() else ""
+  if place_before(before) is some(place) {
+    if word == "head" and place == "on" { return false }
+
+    // "What was under a hat?", but not "what hat was on the animal?"
+    if not (is_animal and is_determiner(previous)) { return true }
+  }
+
+  // "What was the animal's hat on?", but not "did it have a hat on?"
+  (is_determiner(previous) or previous == "s") and starts_with_open_place(after)
 }
+
+// In "what was the animal holding?", "what hat was on the animal?" and "was the animal on a
+// rocket?", the animal isn't a topic. In "tell me about the animal on the rocket", it is.
+fn just_means_it(before: [Text], word: Str, after: [Text], is_before_detail: Bool) -> Bool {
+  if feature_named(word) != :animal or not is_determiner(before.last() else "") { return false }
+
+  next = after.first() else ""
+  place_before(before) is not none
+    or is_verb(next)
+    or next is "had" | "has" | "have" | "s"
+    or (is_place(next) and is_before_detail and before.last_items(2)[0] != "about")
+}
+
+// The word of place, if the words end as "under", "under a" or "under the animal's" does.
+fn place_before(words: [Text]) -> Str? {
+  var end = words.size
+  if end >= 2 and words[end - 1] == "s" { end -= 2 }
+  if end >= 1 and (is_determiner(words[end - 1]) or is_article(words[end - 1])) { end -= 1 }
+  place = try words[..end].last()
+  if is_place(place) { place } else { none }
+}
+
+// Whether the words begin as "on, do you think?" does, and not as "on the sticker" or "on it".
+fn starts_with_open_place(words: [Text]) -> Bool {
+  beyond = words.get(1) else ""
+  is_place(words.first() else "") and beyond != "it" and not is_determiner(beyond)
+}
+
+fn is_object(word: Str) -> Bool { word is "hat" | "prop" | "ride" | "vehicle" }
 
 fn is_verb(word: Str) -> Bool {
   word is "carrying" | "hold" | "holding" | "ride" | "riding" | "wear" | "wearing"
@@ -264,6 +298,8 @@ fn is_place(word: Str) -> Bool {
 }
 
 fn is_determiner(word: Str) -> Bool { word is "her" | "his" | "its" | "that" | "the" | "your" }
+
+fn is_article(word: Str) -> Bool { word is "a" | "an" | "any" | "one" }
 
 // Accepts "ropes" for rope, and "zigzag" for zigzags.
 fn detail_named(word: Str) -> Detail? {

@@ -25,8 +25,8 @@ test "no filler word is a key word" {
   for word in filler_words.words() { expect find_keywords([word]) == Keywords {} }
 }
 
-// Whether a shuffle happened to make a phrase such as "under the hat", "the hat on", "the animal
-// had" or "what was riding", which asks about something other than the feature in it.
+// Whether a shuffle happened to make a phrase such as "under a hat", "the hat on", "the animal had"
+// or "what was riding", which asks about something other than the feature in it.
 fn has_pointing_phrase(sentence: Str) -> Bool {
   text = " {sentence} "
   determiners: [Str; 6] = ["her", "his", "its", "that", "the", "your"]
@@ -36,14 +36,23 @@ fn has_pointing_phrase(sentence: Str) -> Bool {
     return true
   }
 
-  for (thing, feature) in things {
-    for determiner in determiners {
-      (before, some(after)) = text.cut_text(" {determiner} {thing} ") else continue
-      (next, beyond) = (after.words().get(0) else "", after.words().get(1) else "")
-      return places.any(place => before.ends_with(" {place}"))
-        or (places.has(next) and beyond != "it" and not determiners.has(beyond))
-        or (feature == :animal and next is "had" | "has" | "have" | "s")
+  for (thing, feature) in things[..] + [("head", Feature.hat)] {
+    (before, some(after)) = text.cut_text(" {thing} ") else continue
+    (next, beyond) = (after.words().get(0) else "", after.words().get(1) else "")
+    has_owner = before.ends_with(" s")
+    has_determiner = determiners.any(determiner => before.ends_with(" {determiner}"))
+    lead_in = if has_owner { before.trim_suffix(" s").cut_last(' ').0 } else { before }
+    for place in places {
+      if (determiners[..] + articles[..]).any(
+        each => lead_in.ends_with(" {place} {each}".trim_end())
+      ) {
+        return (place, thing) != ("on", "head")
+      }
     }
+
+    is_left_open = places.has(next) and beyond != "it" and not determiners.has(beyond)
+    return ((has_determiner or has_owner) and is_left_open)
+      or (has_determiner and feature == :animal and next is "had" | "has" | "have" | "s")
   }
 
   false
@@ -147,9 +156,11 @@ const verbs: [Str; 4] = ["wearing", "holding", "carrying", "riding"]
 
 // Returns none if the sentence is refused.
 fn put_to_len(sentence: Str) -> Question? {
-  :ask(:len, question) =
-    (parse("Len, {sentence}") catch _ { return none }) else panic("it's a question for Len")
-  question
+  match parse("Len, {sentence}") catch _ { return none } {
+    :ask(:len, question) => question
+    :doubtful(:len, _) => none
+    else => panic("it's a question for Len")
+  }
 }
 
 test "a sentence that asks about two features is refused" {
