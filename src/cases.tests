@@ -443,3 +443,20 @@ test "a description may say where the animal was" {
   expect after(lines).contains("So far: animal walrus, hat stetson, prop balloon, ride broomstick.")
   expect after(lines).contains("[Which backdrop?")
 }
+
+test "a command with other words isn't called an unknown word" {
+  waiting = "[Monday: 4 questions left today]"
+  var lines = List<Str>()
+  for (line, word) in [
+    ("help me", "help"),
+    ("notes len", "notes"),
+    ("please file", "file"),
+    ("I quit", "quit"),
+  ] {
+    lines.push(line)
+    expect after(lines) == "Type \"{word}\" on a line of its own. {waiting}"
+  }
+
+  expect after(lines + ["xyzzy help"])
+    == `"xyzzy" isn't a word that this game knows. Try "options" or "help". ` + waiting
+}
