@@ -151,6 +151,31 @@ test "help says what's refused at a Which prompt" {
     .contains(`It's refused if the line has a question mark, "what", "which" or "n't".`)
 }
 
+test "no word that help lists is called unknown, and a command in a sentence does nothing" {
+  var session = Session.new(fox_deal())
+  for _ in 0..each(0, 1, 16) { _ = session.respond("mabel crown") }
+  _ = session.respond(each("", "file fox"))
+
+  // The rows of commands are indented by two, and begin with the word to type.
+  rows = session.respond("help").lines.filter(row => row.starts_with("  ") and row[2] != ' ')
+  listed = rows.filter_map(row => row.words().first()) + ["help"]
+  expect listed.has("notes") and listed.has("quit")
+
+  before = copy session
+  waiting = unwrapped(session.respond(""))
+  for word in listed {
+    for line in ["please {word}", "Len, {word} fez", "file rope {word}", "the {word} xyzzy"] {
+      var trial = copy before
+      text = unwrapped(trial.respond(line))
+      expect not text.contains("\"{word}\" isn't a word")
+      if word is "help" | "notes" | "people" | "options" | "file" | "quit" {
+        expect text == "Type \"{word}\" on a line of its own. {waiting}"
+        expect trial == before
+      }
+    }
+  }
+}
+
 test "help shows the short form, and the opening doesn't" {
   var session = Session.new(fox_deal())
   expect not unwrapped(session.opening(1)).contains("last question")
