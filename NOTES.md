@@ -54,6 +54,9 @@ None.
 - A line with an unknown word is refused, and costs no question. So is a question with two
   collectors or two topics, or one that only points from a feature to something unnamed, as "what
   was under the hat?" does. In "what was the animal holding?", the animal isn't a second topic.
+- If the first unknown word is "help", "notes", "people", "options", "file" or "quit", the player is
+  told to type it on a line of its own. "Notebook", "who", "list" and "exit" work alone, but in a
+  sentence they're unknown words.
 - A line that names no detail points just as well from "a hat", "the animal's hat", plain "hat" or
   "its head", except that "on its head" is the hat. One that names a detail, such as "an umbrella
   over its head", isn't refused for those, though it is for "the hat" or "its hat".

@@ -24,6 +24,7 @@ pub type Command =
 // A question can't be taken back, so a line is refused whenever its meaning is in doubt.
 pub type Confusion =
   | unknown_word(Text)
+  | misplaced_command(Text)
   | no_collector
   | several_collectors
   | no_topic
@@ -219,6 +220,8 @@ fn find_keywords(words: [Text]) -> Keywords {
       if not just_means_it(before, word, after, is_before_detail) {
         found.features.push_unique(feature)
       }
+    } else if word is "help" | "notes" | "people" | "options" | "file" | "quit" {
+      fail Confusion.misplaced_command(word)
     } else if not filler_words.words().has(word) {
       fail Confusion.unknown_word(word)
     }

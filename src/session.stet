@@ -145,6 +145,7 @@ fn explanation(confusion: Confusion) -> Text {
   match confusion {
     :unknown_word(word) =>
       "\"{word}\" isn't a word that this game knows. Try \"options\" or \"help\"."
+    :misplaced_command(word) => "Type \"{word}\" on a line of its own."
     :no_collector => "Ask whom? Start with a name: Mabel, Dev, Iris, Len or Otto."
     :several_collectors => "You can only interview one person at a time."
     :no_topic => "About what? Add a feature, such as \"hat\", or a detail, such as \"crown\"."
