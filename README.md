@@ -69,7 +69,7 @@ The total is never below 0.
 
 ## What's proved
 Two jobs are only tested, and every rule below relies on them:
-- Reading what you type, apart from the first three rules. The game goes by key words, so it can
+- Reading what you type, apart from the first four rules. The game goes by key words, so it can
   misread a sentence. Below, a question is "open" or "leading" as the game read it, which may not be
   as you meant it. To be sure of an open question, name a feature and no detail.
 - Putting the results into words: the replies, the refusals, the quotes and the whole ending, with
@@ -84,6 +84,10 @@ Two jobs are only tested, and every rule below relies on them:
   only in the short form, so no other line suggests a detail that it doesn't name. It always goes to
   somebody whom the line names. It's only tested that a line which names a detail is never put as an
   open question.
+- **At a "Which" prompt, a line with a question mark, "what" or "which" is never read as giving
+  details.** The same for "n't" is only tested.
+- **A refused line changes nothing:** no memory, draft, quote or count of questions, and not your
+  last question. Apart from the rules above, which lines are refused is only tested.
 - **The short form does just what the full one does.** Two lines that are read as the same question
   print the same text, and leave the same game, draft and quotes.
 - **Your last question is the latest one that was really put.** No other line changes it.

@@ -66,6 +66,12 @@ pub fn parse(line: Str, last_question: Question? = none, is_filing: Bool = false
       }
   }
 
+  // At a "Which" prompt, a line that asks something never gives a detail.
+  claim if succeeds and is_filing and result is :file(details) | :details(details) {
+    details.is_empty()
+      or (not line.has('?') and every word in split_words(line) { word is not "what" | "which" })
+  }
+
   words = split_words(line)
   command = match words.map(word => word[..])[..] {
     [] => :nothing
@@ -130,6 +136,8 @@ fn sentence_command(words: [Text], last_question: Question?) -> Command {
 
 // Any other filler word could ask something new, as "Len, did you see it?" does.
 fn fits_short_form(word: Str) -> Bool {
+  claim if result { not is_topic_word(word) }
+
   Collector.from_name(word) is not none
     or word is "about" | "and" | "ask" | "please" | "what" | "you"
 }

@@ -83,6 +83,13 @@ pub fn Session.respond(edit self, line: Str) -> Page {
     }
   }
 
+  // A line that isn't understood, or is refused, changes nothing at all.
+  claim if commands.parse(line, last, is_filing) returns command {
+    if (old self).refuses(command) { identical(self, old self) }
+  } else {
+    identical(self, old self)
+  }
+
   var page = Page()
   @obey(edit page, commands.parse(line, @game.last_question(), @is_filing())) catch confusion {
     page.paragraph(explanation(confusion))
@@ -90,6 +97,16 @@ pub fn Session.respond(edit self, line: Str) -> Page {
 
   prompt(edit page, @phase, @game.notes(), @quotes)
   page
+}
+
+spec fn Session.refuses(self, command: Command) -> Bool {
+  match command {
+    :doubtful(_, _) | :doubtful_repeat(_, _) | :doubtful_border(_, _) => true
+    :ask(_, _) => @questions_left_today() == 0
+    :details(_) => not @is_filing()
+    :quote(collector, feature) => find_quote(@game.exchanges, collector, feature) is none
+    else => false
+  }
 }
 
 // Whether the record has gained just that question, dated the day on which it was asked.
