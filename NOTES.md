@@ -1,7 +1,9 @@
 # Notes
 
 ## Open questions about the spec
-None.
+- Should `Len, tell me about the animal on the rocket` suggest the rocket? Reading "it" for "the
+  animal" would make it do so. But it's an open question about the animal, so rule 1 is kept: after
+  "about", the animal is still a topic, and the line gets "One thing at a time, please."
 
 ## Rules that must always hold
 1. An open question never plants a detail. It changes nothing in anybody's head.
@@ -61,7 +63,7 @@ None.
   "its head", except that "on its head" is the hat. One that names a detail, such as "an umbrella
   over its head", isn't refused for those, though it is for "the hat" or "its hat".
 - "The animal" and a word of place are read as "it" if a detail comes later, as in "was the animal on
-  a rocket?" But "tell me about the animal on the rocket" has two topics, and is refused.
+  a rocket?", unless they follow "about".
 - The short form is a line with one collector's name, even twice, and no other words but "and",
   "ask", "please", "you", "what" and "about". It puts the last question, from any day, to that
   collector, who may be the one just asked. Before the first question it gets "About what?", and
@@ -71,8 +73,9 @@ None.
 - A line may be refused for having "what", "which" or "anything", or for a border that may be meant
   as something else, in that order. If there's another reason to refuse it, such as that no time is
   left, the player is given that one.
-- A detail may be typed in the singular or the plural, except that "star", "heart" and "wave" are
-  unknown words. An open question could mean something else by them.
+- A detail may be typed with an "s" added, but not "es". One that's plural may be typed in the
+  singular, except that "star", "heart" and "wave" are unknown words. An open question could mean
+  something else by them.
 - A description needs all six features, and is filed as soon as it has them. Until then, naming
   another detail for a feature replaces the earlier one, and asking a question discards the draft.
 - A draft that isn't empty is shown just above every "Which" prompt, in the features' order. A line

@@ -45,6 +45,16 @@ Here is `mabel crown` in case 7. Until you asked, she had never thought of a cro
     Mabel: "A crown, yes! Oh, you clever thing. It had a price tag hanging off it.
            I can smell the bubble gum!"
 
+## Limits
+- Naming a detail to a collector suggests it, even in a denial such as `Len, it wasn't a crown`, and
+  even as `Mabel's rope` at a "Which" prompt.
+- A question that only points at something unnamed, such as `Len, what was under a hat?`, gets
+  "About what?" Name the feature that you're after.
+- "Foxes" and "isn't" are unknown words. A line that has one is refused at no cost.
+- `help`, `notes`, `people`, `options` and `quit` go on a line of their own, and `file` comes first.
+- A suggestion that's turned down earns no blame, even if it makes a collector sure of a mistake,
+  which may then spread.
+
 ## Quotes and the fee
 A quote is the detail and the little extra of a vivid reply that you were given, whether yes or no.
 The article has at most one for each feature, so choosing another replaces it. The commands cost no
@@ -152,7 +162,7 @@ last paragraph, the odds of the rumor and the mix of memories in a case.
 - src/session.tests plays drawn games in the short form and in full, side by side, with lookups,
   quotes, drafts and refused lines between the questions.
 - src/draft.tests fills in drawn descriptions. Each prompt must show the whole draft, and just that
-  and the last line must be filed.
+  and the last answer must be filed. Questions and denials are typed in between, and must be refused.
 - src/secrets.tests plays each drawn case beside a twin that has other secrets but gives the same
   answers. They must print the same text until the envelope is opened, whoever is quoted.
 - In src/balance.tests, scripted players check that careful leading beats asking only open
