@@ -64,3 +64,15 @@ expect_text out 'Your fee: description 60, real quotes 5, made-up quotes 0, cove
 "$PROGRAM" --case 7 < long | tail -n 10 > out
 expect_text out "A crown! That's it!"
 expect_text out '[Monday: 2 questions left today]'
+
+# A line may point any number of times, and a denial at a "Which" prompt may be any length.
+{
+  printf 'Len, was '; yes 'the animal on' | head -n 300000 | tr '\n' ' '; echo stars
+  printf 'Len, what was '; yes "under the animal's hat" | head -n 200000 | tr '\n' ' '; echo
+  echo 'file walrus stetson balloon broomstick pyramids'
+  yes it | head -n 1000000 | tr '\n' ' '; echo "wasn't rope"
+} > long
+"$PROGRAM" --case 7 < long | tail -n 30 > out
+expect_text out 'That would suggest a border of stars.'
+expect_text out 'About what?'
+expect_text out 'To ask, name a collector.'
