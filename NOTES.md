@@ -62,14 +62,14 @@
 - A line that names no detail points just as well from "a hat", "the animal's hat", plain "hat" or
   "its head", except that "on its head" is the hat. One that names a detail, such as "an umbrella
   over its head", isn't refused for those, though it is for "the hat" or "its hat".
-- "The animal" and a word of place are read as "it" if a detail comes later, as in "was the animal on
-  a rocket?", unless they follow "about".
+- "The animal" and a word of place are read as "it" if a detail comes later, as in "was the animal
+  on a rocket?", unless they follow "about".
 - The short form is a line with one collector's name, even twice, and no other words but "and",
   "ask", "please", "you", "what" and "about". It puts the last question, from any day, to that
   collector, who may be the one just asked. Before the first question it gets "About what?", and
   after the sixteenth "There's no time to ask anybody." Neither touches the draft.
-- Any other line that has one name and no topic gets "About what?", even after the sixteenth
-  question. So does "Len, what did the animal have?", where the animal isn't a topic.
+- Any other line of known words, with one name and no topic, gets "About what?", even after the
+  sixteenth question. So does "Len, what did the animal have?", where the animal isn't a topic.
 - A line may be refused for having "what", "which" or "anything", or for a border that may be meant
   as something else, in that order. If there's another reason to refuse it, such as that no time is
   left, the player is given that one.

@@ -22,17 +22,17 @@ The magazine pays for what you got right, and for quotes.
 | `file` or `file fox fez banjo canoe moon rope` | write your description, and open the envelope |
 | `quit` | leave it sealed |
 
-A question that names a detail is a leading one, with two exceptions. Both are refused at no cost,
-and you can then type `len crown` or `len stars` to suggest the detail.
+A question that names a detail is a leading one, but in two cases it's refused at no cost. You can
+then type `len crown` or `len stars` to suggest the detail.
 - It also has the word "what", "which" or "anything", as `Len, what was under the crown?` does.
 - It would suggest a border, and has "behind", "by", "in", "on", "over", "under" or "with", but not
   "border", "edge" or "frame". `Len, were there stars behind it?` may well mean the sky.
 
-The short form is one collector's name, with no other words but "and", "ask", "please", "you", "what"
-and "about". It puts your last question to that collector, just as if you had typed it in full.
-That's the latest one that was really put, on any day. `What about Len?` repeats an open question
-too, but since it has the word "what", it's refused after a leading one. A line with any other word,
-such as `Len, did you see it?`, has to name a feature or a detail.
+The short form is one collector's name, with no other words but "and", "ask", "please", "you",
+"what" and "about". It puts your last question to that collector, just as if you had typed it in
+full. That's the latest one that was really put, on any day. `What about Len?` repeats an open
+question too, but since it has the word "what", it's refused after a leading one. A line with any
+other word, such as `Len, did you see it?`, has to name a feature or a detail.
 
 Until your description has all six features, each prompt shows it so far, and you can change a
 detail by naming another. It's filed as soon as it has all six. So at a "Which" prompt, a line that
@@ -162,7 +162,8 @@ last paragraph, the odds of the rumor and the mix of memories in a case.
 - src/session.tests plays drawn games in the short form and in full, side by side, with lookups,
   quotes, drafts and refused lines between the questions.
 - src/draft.tests fills in drawn descriptions. Each prompt must show the whole draft, and just that
-  and the last answer must be filed. Questions and denials are typed in between, and must be refused.
+  and the last answer must be filed. Questions and denials are typed in between, and must be
+  refused.
 - src/secrets.tests plays each drawn case beside a twin that has other secrets but gives the same
   answers. They must print the same text until the envelope is opened, whoever is quoted.
 - In src/balance.tests, scripted players check that careful leading beats asking only open

@@ -231,7 +231,7 @@ test "a sentence that points from a thing is refused, whatever it says the thing
   }
 }
 
-test "a line that names a detail is read the same with \"the animal\" before a place as with \"it\"" {
+test "\"the animal\" is read as \"it\" before a word of place and a detail" {
   detail = each(Detail.all)
   opening = each("Len, was", "Len, what was", "Len, did you see", "file", "")
   for place in places {
