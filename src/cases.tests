@@ -460,3 +460,124 @@ test "a command with other words isn't called an unknown word" {
   expect after(lines + ["xyzzy help"])
     == `"xyzzy" isn't a word that this game knows. Try "options" or "help". ` + waiting
 }
+
+test "a command's synonym works only on a line of its own" {
+  (synonym, word) =
+    each(("notebook", "notes"), ("who", "people"), ("list", "options"), ("exit", "quit"))
+  expect transcript(["mabel crown", synonym]) == transcript(["mabel crown", word])
+
+  for (line, reply) in [
+    ("len notebook", `"notebook" isn't a word that this game knows. Try "options" or "help".`),
+    ("please exit", `"exit" isn't a word that this game knows. Try "options" or "help".`),
+    ("file notes", `Type "notes" on a line of its own.`),
+  ] {
+    expect after(["mabel crown", line]) == "{reply} [Monday: 3 questions left today]"
+  }
+}
+
+test "pointing is reported before a missing name, but from a hat, not before an unknown word" {
+  var lines = List<Str>()
+  for (line, reply) in [
+    ("Len, what was under the hat, xyzzy?", about_what),
+    (
+      "Len, what was under a hat, xyzzy?",
+      `"xyzzy" isn't a word that this game knows. Try "options" or "help".`,
+    ),
+    ("What was under a hat?", about_what),
+    ("Len Otto, what was under a hat?", about_what),
+  ] {
+    lines.push(line)
+    expect after(lines) == "{reply} [Monday: 4 questions left today]"
+  }
+}
+
+test "a second topic is reported before \"anything\", and that before a doubtful border" {
+  var lines = List<Str>()
+  for (line, reply) in [
+    (
+      "Len, was there anything behind the stars?",
+      `That names the stars, so it would be a leading question. Type "len stars" to suggest it, or ask without naming it.`,
+    ),
+    ("Len, were there stars in the sky?", "One thing at a time, please."),
+    ("Len, tell me about the animal on the rocket", "One thing at a time, please."),
+  ] {
+    lines.push(line)
+    expect after(lines) == "{reply} [Monday: 4 questions left today]"
+  }
+}
+
+test "having no time is reported before a doubt, but not before a missing topic" {
+  var lines: List<Str> = List.filled(16, "len hat"[..]) + ["walrus"]
+  for (line, reply) in [
+    ("Len, were there stars behind it?", "There's no time to ask anybody."),
+    ("Len, was there anything under the crown?", "There's no time to ask anybody."),
+    ("Len, did you see it?", about_what),
+    ("Len, what was under a hat?", about_what),
+  ] {
+    lines.push(line)
+    text = after(lines)
+    expect text.starts_with("{reply} HAT")
+    expect text.contains("So far: animal walrus. To change one, name another. [Which hat?")
+  }
+}
+
+test "an answer may be placed by the head but not by the hat, and \"file\" ignores a name" {
+  lines: [Str; 4] = [
+    "file walrus stetson",
+    "an umbrella over its hat",
+    "an umbrella over its head",
+    "file Mabel fox",
+  ]
+
+  expect after(lines[..2]).starts_with(about_what) and after(lines[..2]).contains("[Which prop?")
+  expect after(lines[..3]).contains("So far: animal walrus, hat stetson, prop umbrella.")
+  expect after(lines[..3]).contains("[Which ride?")
+  expect after(lines).starts_with("That doesn't name the ride, but it's now in your description.")
+  expect after(lines).contains("So far: animal fox, hat stetson, prop umbrella.")
+}
+
+test "a name and a detail make a leading question, even at a Which prompt or in a denial" {
+  lines: [Str; 4] = [
+    "file walrus stetson balloon broomstick pyramids",
+    "Mabel's rope",
+    "file",
+    "Len, it wasn't a crown",
+  ]
+
+  expect after(lines[..2]).contains(`Mabel: "Rope, yes!`)
+  expect after(lines[..2]).ends_with("[Monday: 3 questions left today]")
+  expect after(lines[..3]).contains("[Which animal?") and not after(lines[..3]).contains("So far")
+  expect after(lines).contains(`Len: "A crown! That's it!`)
+}
+
+test "one ending tells apart what I planted, what I confirmed and where each quote began" {
+  text = after([
+    "len rocket",
+    "mabel umbrella",
+    "mabel rope",
+    "mabel banjo",
+    "quote mabel border",
+    "quote len ride",
+    "file walrus stetson balloon rocket pyramids rope",
+  ])
+
+  expect text.contains(
+    [
+      "! You made Len sure of the rocket on Monday.",
+      "- Len's quote was made up. It began as Len's mistake. BACKDROP",
+    ].join(" ")
+  )
+  expect text.contains(
+    [
+      "! You put the rope in Mabel's head on Monday. It happens to be true.",
+      "! Mabel's quote was made up. It began with your question to Mabel on Monday. ==",
+    ].join(" ")
+  )
+  expect text.contains(
+    [
+      "What you put into their heads: the rope. 1 memory is now your work.",
+      "Mistakes that you made them sure of: the umbrella, the rocket.",
+      "Your fee: description 50, real quotes 0, made-up quotes -20, cover 0. That makes 30 pounds.",
+    ].join(" ")
+  )
+}
