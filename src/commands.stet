@@ -3,6 +3,10 @@
 import ./collectors { Collector }
 import ./game { Question }
 import ./sticker { Detail, Feature }
+import ./vocabulary {
+  detail_named, feature_named, filler_words, fits_short_form, is_article, is_determiner, is_object,
+  is_open_ended, is_place, is_topic_word, is_verb, split_words,
+}
 
 pub type Command =
   | ask(Collector, Question)
@@ -32,12 +36,26 @@ pub type Confusion =
   | unclear_quote
   | not_an_answer
 
-const filler_words = """
-  a about an and any anything are around ask at be behind by can could couldn did didn do does had
-  has have he her him his i if in is it its kind like look looked made maybe me of on one or over
-  perhaps please recall remember s saw see she sort sticker suggest surely t tell that the there
-  think to under was wasn were weren what whether which with you your
-  """
+// The commands that may stand alone on a line, apart from those about quotes. In a sentence, each
+// of these words is reported as misplaced.
+table command_named(word: Str) -> Command? {
+  "file"    => :file([])
+  "notes"   => :notes
+  "people"  => :people
+  "options" => :options
+  "help"    => :help
+  "quit"    => :quit
+  else      => none
+}
+
+// `help` doesn't list these, so in a sentence they're just unknown words.
+table synonym_for(word: Str) -> Str? {
+  "notebook" => "notes"
+  "who"      => "people"
+  "list"     => "options"
+  "exit"     => "quit"
+  else       => none
+}
 
 // The short form, such as "And Len?", is read as asking that collector `last_question`.
 // `is_filing` says that the line was typed at a "Which" prompt.
@@ -75,11 +93,7 @@ pub fn parse(line: Str, last_question: Question? = none, is_filing: Bool = false
   words = split_words(line)
   command = match words.map(word => word[..])[..] {
     [] => :nothing
-    ["notes"] | ["notebook"] => :notes
-    ["people"] | ["who"] => :people
-    ["options"] | ["list"] => :options
-    ["help"] => :help
-    ["quit"] | ["exit"] => :quit
+    [word] if command_named(synonym_for(word) else word) is some(named) => named
     ["quotes"] | ["quote"] => :quotes
     _ if words.any(word => word is "quote" | "unquote" | "quotes") => quote_command(words)
     ["file", ..] => {
@@ -103,10 +117,6 @@ spec fn is_short_form(words: [Text]) -> Bool {
   }
 }
 
-spec fn is_topic_word(word: Str) -> Bool {
-  detail_named(word) is not none or feature_named(word) is not none
-}
-
 spec fn names_question(word: Str, question: Question) -> Bool {
   match question {
     :open(feature) => feature_named(word) == feature
@@ -120,11 +130,11 @@ fn sentence_command(words: [Text], last_question: Question?) -> Command {
   :ask(collector, :leading(detail)) = command else return command
 
   // "What about Len?" after a leading question, or "Was there anything under the crown?"
-  if words.any(word => word is "what" | "which" | "anything") {
+  if words.any(word => is_open_ended(word)) {
     return if is_short { :doubtful_repeat(collector, detail) } else { :doubtful(collector, detail) }
   }
 
-  // "Were there stars behind it?"
+  // "Were there stars behind it?" may mean the sky. But "around it" is just where a border is.
   if detail.feature == :border
       and words.any(word => is_place(word) and word != "around")
       and not words.any(word => feature_named(word) == :border) {
@@ -132,14 +142,6 @@ fn sentence_command(words: [Text], last_question: Question?) -> Command {
   }
 
   command
-}
-
-// Any other filler word could ask something new, as "Len, did you see it?" does.
-fn fits_short_form(word: Str) -> Bool {
-  claim if result { not is_topic_word(word) }
-
-  Collector.from_name(word) is not none
-    or word is "about" | "and" | "ask" | "please" | "what" | "you"
 }
 
 fn Command.gives_details(self) -> Bool {
@@ -163,7 +165,7 @@ fn quote_command(words: [Text]) -> Command {
       collectors.push_unique(collector)
     } else if (detail_named(word)?.feature else feature_named(word)) is some(feature) {
       features.push_unique(feature)
-    } else if not filler_words.words().has(word) {
+    } else if not filler_words.has(word) {
       fail Confusion.unclear_quote
     }
   }
@@ -173,21 +175,6 @@ fn quote_command(words: [Text]) -> Command {
     ("unquote", [], [feature]) => :unquote(feature)
     else => fail Confusion.unclear_quote
   }
-}
-
-// Splits at ASCII punctuation and spaces. Other characters stay in their word, so that they're
-// reported and not skipped.
-fn split_words(line: Str) -> List<Text> {
-  var words = List<Text>(), word = ""
-  for character in (line.replace("’", "'") + " ").chars {
-    if Int(character) > 127 or character is 'a'..='z' | 'A'..='Z' | '0'..='9' {
-      word.push_char(character.lower_ascii())
-    } else if not word.is_empty() {
-      words.push(replace(edit word, ""))
-    }
-  }
-
-  words
 }
 
 type Keywords {
@@ -228,9 +215,9 @@ fn find_keywords(words: [Text]) -> Keywords {
       if not just_means_it(before, word, after, is_before_detail) {
         found.features.push_unique(feature)
       }
-    } else if word is "help" | "notes" | "people" | "options" | "file" | "quit" {
+    } else if command_named(word) is not none {
       fail Confusion.misplaced_command(word)
-    } else if not filler_words.words().has(word) {
+    } else if not filler_words.has(word) {
       fail Confusion.unknown_word(word)
     }
   }
@@ -296,45 +283,6 @@ fn place_before(words: [Text]) -> Str? {
 fn starts_with_open_place(words: [Text]) -> Bool {
   beyond = words.get(1) else ""
   is_place(words.first() else "") and beyond != "it" and not is_determiner(beyond)
-}
-
-fn is_object(word: Str) -> Bool { word is "hat" | "prop" | "ride" | "vehicle" }
-
-fn is_verb(word: Str) -> Bool {
-  word is "carrying" | "hold" | "holding" | "ride" | "riding" | "wear" | "wearing"
-}
-
-fn is_place(word: Str) -> Bool {
-  word is "around" | "behind" | "by" | "in" | "on" | "over" | "under" | "with"
-}
-
-fn is_determiner(word: Str) -> Bool { word is "her" | "his" | "its" | "that" | "the" | "your" }
-
-fn is_article(word: Str) -> Bool { word is "a" | "an" | "any" | "one" }
-
-// Accepts "ropes" for rope, and "zigzag" for zigzags.
-fn detail_named(word: Str) -> Detail? {
-  Detail.from_name(word) else Detail.from_name(word.trim_suffix("s")) else singular_detail(word)
-}
-
-// "Star", "heart" and "wave" are left out, since an open question may use them in another sense, as
-// in "what was the star of the sticker?"
-table singular_detail(word: Str) -> Detail? {
-  "mountain" => :mountains
-  "pyramid"  => :pyramids
-  "zigzag"   => :zigzags
-  "chain"    => :chains
-  else       => none
-}
-
-table feature_named(word: Str) -> Feature? {
-  "animal" or "creature"                      => :animal
-  "hat" or "head" or "wearing" or "wear"      => :hat
-  "prop" or "holding" or "hold" or "carrying" => :prop
-  "ride" or "riding" or "vehicle"             => :ride
-  "backdrop" or "background" or "sky" or "scenery" => :backdrop
-  "border" or "edge" or "frame"               => :border
-  else                                        => none
 }
 
 fn Keywords.command(self, repeated: Question?) -> Command {

@@ -22,7 +22,7 @@ test "every feature and every detail can be asked about, in the game's own words
 }
 
 test "no filler word is a key word" {
-  for word in filler_words.words() { expect find_keywords([word]) == Keywords {} }
+  for word in filler_words { expect find_keywords([word]) == Keywords {} }
 }
 
 // Whether a shuffle happened to make a phrase such as "under a hat", "the hat on", "the animal had"
@@ -69,7 +69,7 @@ test "a sentence is leading only if it names a detail, and goes to the person na
     "frame",
   ]
 
-  var words = rng.sample(filler_words.words().list(), rng.below(8))
+  var words = rng.sample(filler_words.keys(), rng.below(8))
   words.push(collector.first_name)
   var open = words + [feature_words[rng.below(20)]], leading = words + [detail.name]
   rng.shuffle(edit open)
@@ -312,7 +312,7 @@ test "a name asks the last question again, unless another word could ask somethi
   last = each(Question.open(:ride), Question.leading(:crown))
   name = collector.first_name
   short_words: List<Str> = ["", name, "and", "ask", "please", "you", "what", "about"]
-  for word in filler_words.words().list() + ["", name] {
+  for word in filler_words.keys() + ["", name] {
     for other in short_words {
       for line in ["{word} {name} {other}?", "{other} {name}, {word}"] {
         expect parse(line) fails :no_topic
