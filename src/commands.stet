@@ -2,10 +2,11 @@
 // words.
 import ./collectors { Collector }
 import ./game { Question }
+import ./grammar { Sentence }
 import ./sticker { Detail, Feature }
 import ./vocabulary {
-  detail_named, feature_named, filler_words, fits_short_form, is_article, is_determiner, is_object,
-  is_open_ended, is_place, is_topic_word, is_verb, split_words,
+  detail_named, feature_named, filler_words, fits_short_form, is_open_ended, is_place,
+  is_topic_word, split_words,
 }
 
 pub type Command =
@@ -195,11 +196,12 @@ spec fn Keywords.are_from(self, words: [Text]) -> Bool {
     })
 }
 
+// Fails at the first word that can't be used.
 fn find_keywords(words: [Text]) -> Keywords {
   claim if succeeds { result.are_from(words) }
 
-  last_detail = words.find_last_where(word => detail_named(word) is not none)
-  var found = Keywords {}, is_pointing = false
+  sentence = Sentence.new(words)
+  var found = Keywords {}
   for index, word in words {
     invariant found.are_from(words[..index])
 
@@ -208,12 +210,10 @@ fn find_keywords(words: [Text]) -> Keywords {
     } else if detail_named(word) is some(detail) {
       found.details.push_unique(detail)
     } else if feature_named(word) is some(feature) {
-      (before, after) = (words[..index], words[index + 1..])
-      if points_elsewhere(before, word, after) { fail Confusion.no_topic }
-      if is_landmark(before, word, after) { is_pointing = true }
-      is_before_detail = last_detail is some(at) and index < at
-      if not just_means_it(before, word, after, is_before_detail) {
-        found.features.push_unique(feature)
+      match sentence.role(index) {
+        :topic => found.features.push_unique(feature)
+        :pronoun => {}
+        :pointer => fail Confusion.no_topic
       }
     } else if command_named(word) is not none {
       fail Confusion.misplaced_command(word)
@@ -222,67 +222,7 @@ fn find_keywords(words: [Text]) -> Keywords {
     }
   }
 
-  if is_pointing and found.details.is_empty() { fail Confusion.no_topic }
   found
-}
-
-// Whether a feature's word only points the way to something that the sentence doesn't name. Areas
-// don't: "what was in the background?" is about the background.
-fn points_elsewhere(before: [Text], word: Str, after: [Text]) -> Bool {
-  // "What was riding it?"
-  if is_verb(word) and before.last_items(2).join(" ") is "what was" | "what is" | "what s" {
-    return true
-  }
-
-  // "What was under the hat?" or "what was the hat on?"
-  is_object(word)
-    and is_determiner(before.last() else "")
-    and (place_before(before) is not none or starts_with_open_place(after))
-}
-
-// Whether a word says where something else is. That's in order if the line names the other thing,
-// as "an umbrella over its head" and "the animal on a rocket" do.
-fn is_landmark(before: [Text], word: Str, after: [Text]) -> Bool {
-  is_animal = feature_named(word) == :animal
-  if not (is_animal or is_object(word) or word == "head") { return false }
-
-  previous = before.last() else ""
-  if place_before(before) is some(place) {
-    if word == "head" and place == "on" { return false }
-
-    // "What was under a hat?", but not "what hat was on the animal?"
-    if not (is_animal and is_determiner(previous)) { return true }
-  }
-
-  // "What was the animal's hat on?", but not "did it have a hat on?"
-  (is_determiner(previous) or previous == "s") and starts_with_open_place(after)
-}
-
-// In "what was the animal holding?", "what hat was on the animal?" and "was the animal on a
-// rocket?", the animal isn't a topic. In "tell me about the animal on the rocket", it is.
-fn just_means_it(before: [Text], word: Str, after: [Text], is_before_detail: Bool) -> Bool {
-  if feature_named(word) != :animal or not is_determiner(before.last() else "") { return false }
-
-  next = after.first() else ""
-  place_before(before) is not none
-    or is_verb(next)
-    or next is "had" | "has" | "have" | "s"
-    or (is_place(next) and is_before_detail and before.last_items(2)[0] != "about")
-}
-
-// The word of place, if the words end as "under", "under a" or "under the animal's" does.
-fn place_before(words: [Text]) -> Str? {
-  var end = words.size
-  if end >= 2 and words[end - 1] == "s" { end -= 2 }
-  if end >= 1 and (is_determiner(words[end - 1]) or is_article(words[end - 1])) { end -= 1 }
-  place = try words[..end].last()
-  if is_place(place) { place } else { none }
-}
-
-// Whether the words begin as "on, do you think?" does, and not as "on the sticker" or "on it".
-fn starts_with_open_place(words: [Text]) -> Bool {
-  beyond = words.get(1) else ""
-  is_place(words.first() else "") and beyond != "it" and not is_determiner(beyond)
 }
 
 fn Keywords.command(self, repeated: Question?) -> Command {
