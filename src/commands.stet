@@ -3,6 +3,7 @@
 import ./collectors { Collector }
 import ./game { Question }
 import ./grammar { Sentence }
+import ./refusal { Doubt, Refusal }
 import ./sticker { Detail, Feature }
 import ./vocabulary {
   detail_named, feature_named, filler_words, fits_short_form, is_open_ended, is_place,
@@ -11,9 +12,6 @@ import ./vocabulary {
 
 pub type Command =
   | ask(Collector, Question)
-  | doubtful(Collector, Detail)  // a question that names a detail, but may not mean to suggest it
-  | doubtful_repeat(Collector, Detail)  // the same, where it's the last question that names it
-  | doubtful_border(Collector, Detail)  // the same, where the detail may not be meant as the border
   | file(List<Detail>)
   | details(List<Detail>)  // a line with only details on it, which fills in the description
   | quote(Collector, Feature)
@@ -25,17 +23,6 @@ pub type Command =
   | help
   | quit
   | nothing
-
-// A question can't be taken back, so a line is refused whenever its meaning is in doubt.
-pub type Confusion =
-  | unknown_word(Text)
-  | misplaced_command(Text)
-  | no_collector
-  | several_collectors
-  | no_topic
-  | several_topics
-  | unclear_quote
-  | not_an_answer
 
 // The commands that may stand alone on a line, apart from those about quotes. In a sentence, each
 // of these words is reported as misplaced.
@@ -105,7 +92,7 @@ pub fn parse(line: Str, last_question: Question? = none, is_filing: Bool = false
   }
 
   if is_filing and command.gives_details() and asks_or_denies(line, words) {
-    fail Confusion.not_an_answer
+    fail Refusal.not_an_answer
   }
 
   command
@@ -128,21 +115,29 @@ spec fn names_question(word: Str, question: Question) -> Bool {
 fn sentence_command(words: [Text], last_question: Question?) -> Command {
   is_short = words.all(word => fits_short_form(word))
   command = find_keywords(words).command(if is_short { last_question } else { none })
-  :ask(collector, :leading(detail)) = command else return command
+  if command is :ask(collector, :leading(detail))
+      and doubt_about(detail, words, is_short) is some(doubt) {
+    fail Refusal.doubtful(doubt, collector, detail)
+  }
 
+  command
+}
+
+// Returns none if the words plainly suggest the detail.
+fn doubt_about(detail: Detail, words: [Text], is_short: Bool) -> Doubt? {
   // "What about Len?" after a leading question, or "Was there anything under the crown?"
   if words.any(word => is_open_ended(word)) {
-    return if is_short { :doubtful_repeat(collector, detail) } else { :doubtful(collector, detail) }
+    return if is_short { :repeated } else { :mentioned }
   }
 
   // "Were there stars behind it?" may mean the sky. But "around it" is just where a border is.
   if detail.feature == :border
       and words.any(word => is_place(word) and word != "around")
       and not words.any(word => feature_named(word) == :border) {
-    return :doubtful_border(collector, detail)
+    return :elsewhere
   }
 
-  command
+  none
 }
 
 fn Command.gives_details(self) -> Bool {
@@ -167,14 +162,14 @@ fn quote_command(words: [Text]) -> Command {
     } else if (detail_named(word)?.feature else feature_named(word)) is some(feature) {
       features.push_unique(feature)
     } else if not filler_words.has(word) {
-      fail Confusion.unclear_quote
+      fail Refusal.unclear_quote
     }
   }
 
   match (words[0][..], collectors[..], features[..]) {
     ("quote", [collector], [feature]) => :quote(collector, feature)
     ("unquote", [], [feature]) => :unquote(feature)
-    else => fail Confusion.unclear_quote
+    else => fail Refusal.unclear_quote
   }
 }
 
@@ -213,12 +208,12 @@ fn find_keywords(words: [Text]) -> Keywords {
       match sentence.role(index) {
         :topic => found.features.push_unique(feature)
         :pronoun => {}
-        :pointer => fail Confusion.no_topic
+        :pointer => fail Refusal.no_topic
       }
     } else if command_named(word) is not none {
-      fail Confusion.misplaced_command(word)
+      fail Refusal.misplaced_command(word)
     } else if not filler_words.has(word) {
-      fail Confusion.unknown_word(word)
+      fail Refusal.unknown_word(word)
     }
   }
 
@@ -229,8 +224,8 @@ fn Keywords.command(self, repeated: Question?) -> Command {
   match @collectors[..] {
     [collector] => :ask(collector, repeated else @question())
     [] if not @details.is_empty() => :details(@one_detail_per_feature())
-    [] => fail Confusion.no_collector
-    else => fail Confusion.several_collectors
+    [] => fail Refusal.no_collector
+    else => fail Refusal.several_collectors
   }
 }
 
@@ -240,17 +235,17 @@ fn Keywords.question(self) -> Question {
   claim if succeeds and result is :open(feature) { @details.is_empty() and @features == [feature] }
 
   match (@details[..], @features[..]) {
-    ([], []) => fail Confusion.no_topic
+    ([], []) => fail Refusal.no_topic
     ([], [feature]) => :open(feature)
     ([detail], []) => :leading(detail)
     ([detail], [feature]) if feature == detail.feature => :leading(detail)
-    else => fail Confusion.several_topics
+    else => fail Refusal.several_topics
   }
 }
 
 fn Keywords.one_detail_per_feature(self) -> List<Detail> {
   if Set.of(@details.map(detail => detail.feature)).size < @details.size {
-    fail Confusion.several_topics
+    fail Refusal.several_topics
   }
 
   @details

@@ -1,5 +1,11 @@
 import random
 
+fn reading(line: Str, last: Question?) -> (Command?, Refusal?) {
+  (parse(line, last) catch refusal { return (none, refusal) }, none)
+}
+
+fn refusal_of(line: Str, last: Question? = none) -> Refusal? { reading(line, last).1 }
+
 test "a question that names no detail is open" {
   expect parse("mabel hat") == :ask(:mabel, :open(:hat))
   expect parse("  Ask DEV about the background.") == :ask(:dev, :open(:backdrop))
@@ -84,14 +90,14 @@ test "a sentence is leading only if it names a detail, and goes to the person na
   }
 
   is_elsewhere = places.any(place => place != "around" and leading.has(place))
-  expect parse(leading.join(" "))
-    == if leading.has("what") or leading.has("which") or leading.has("anything") {
-      :doubtful(collector, detail)
-    } else if detail.feature == :border and is_elsewhere {
-      :doubtful_border(collector, detail)
-    } else {
-      :ask(collector, :leading(detail))
-    }
+  line = leading.join(" ")
+  if leading.has("what") or leading.has("which") or leading.has("anything") {
+    expect refusal_of(line) == :doubtful(:mentioned, collector, detail)
+  } else if detail.feature == :border and is_elsewhere {
+    expect refusal_of(line) == :doubtful(:elsewhere, collector, detail)
+  } else {
+    expect parse(line) == :ask(collector, :leading(detail))
+  }
 }
 
 // Every piece of the word, and the word with one more letter.
@@ -130,7 +136,7 @@ test "a word suggests a detail only if it can mean nothing else" {
   expect suggestive.sorted() == clear_spellings(detail).sorted()
   for word in suggestive {
     expect parse("mabel {word}") == :ask(:mabel, :leading(detail))
-    expect parse("Mabel, what was the {word} of it?") == :doubtful(:mabel, detail)
+    expect refusal_of("Mabel, what was the {word} of it?") == :doubtful(:mentioned, :mabel, detail)
   }
 }
 
@@ -156,11 +162,13 @@ const verbs: [Str; 4] = ["wearing", "holding", "carrying", "riding"]
 
 // Returns none if the sentence is refused.
 fn put_to_len(sentence: Str) -> Question? {
-  match parse("Len, {sentence}") catch _ { return none } {
-    :ask(:len, question) => question
-    :doubtful(:len, _) => none
-    else => panic("it's a question for Len")
+  command = parse("Len, {sentence}") catch refusal {
+    if refusal is :doubtful(_, _, _) { expect refusal is :doubtful(:mentioned, :len, _) }
+    return none
   }
+
+  :ask(:len, question) = command else panic("it's a question for Len")
+  question
 }
 
 test "a sentence that asks about two features is refused" {
@@ -319,17 +327,13 @@ test "a name asks the last question again, unless another word could ask somethi
         if not short_words.has(word) {
           expect parse(line, last) fails :no_topic
         } else if last is :leading(_) and (word == "what" or other == "what") {
-          expect parse(line, last) == :doubtful_repeat(collector, :crown)
+          expect refusal_of(line, last) == :doubtful(:repeated, collector, :crown)
         } else {
           expect parse(line, last) == :ask(collector, last)
         }
       }
     }
   }
-}
-
-fn reading(line: Str, last: Question?) -> (Command?, Confusion?) {
-  (parse(line, last) catch confusion { return (none, confusion) }, none)
 }
 
 test "the last question has no bearing on any other line" (last: Question) {

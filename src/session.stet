@@ -2,13 +2,14 @@
 import ./briefing
 import ./calendar { day_name, questions_per_day }
 import ./collectors { Collector }
-import ./commands { Command, Confusion }
+import ./commands { Command }
 import ./deal { Deal, Meeting }
 import ./envelope
 import ./game { Chat, Game, Notes, Question }
 import ./notebook
 import ./page { Page }
 import ./quoting { Quotes, find_quote, quoting_line }
+import ./refusal { Refusal }
 import ./sticker { Detail, Feature, Sticker }
 import ./voices
 
@@ -91,8 +92,8 @@ pub fn Session.respond(edit self, line: Str) -> Page {
   }
 
   var page = Page()
-  @obey(edit page, commands.parse(line, @game.last_question(), @is_filing())) catch confusion {
-    page.paragraph(explanation(confusion))
+  @obey(edit page, commands.parse(line, @game.last_question(), @is_filing())) catch refusal {
+    @refuse(edit page, refusal)
   }
 
   prompt(edit page, @phase, @game.notes(), @quotes)
@@ -101,7 +102,6 @@ pub fn Session.respond(edit self, line: Str) -> Page {
 
 spec fn Session.refuses(self, command: Command) -> Bool {
   match command {
-    :doubtful(_, _) | :doubtful_repeat(_, _) | :doubtful_border(_, _) => true
     :ask(_, _) => @questions_left_today() == 0
     :details(_) => not @is_filing()
     :quote(collector, feature) => find_quote(@game.exchanges, collector, feature) is none
@@ -118,21 +118,11 @@ spec fn has_one_more(before: Game, after: Game, collector: Collector, question: 
 
 fn Session.obey(edit self, edit page: Page, command: Command) {
   match command {
-    :ask(_, _) | :doubtful(_, _) | :doubtful_repeat(_, _) | :doubtful_border(_, _)
-      if @questions_left_today() == 0 => page.paragraph("There's no time to ask anybody.")
+    :ask(_, _) if @questions_left_today() == 0 => @refuse(edit page, :no_time)
     :ask(collector, question) => @interview(edit page, collector, question)
-    :doubtful(collector, detail) => page.paragraph(doubt(collector, detail))
-    :doubtful_repeat(collector, detail) => page.paragraph("""
-      Your last question was "{voices.question_text(:leading(detail))}"
-      {doubt(collector, detail)}
-      """)
-    :doubtful_border(collector, detail) => page.paragraph("""
-      That would suggest a border of {detail.name}.
-      Type "{collector.name} {detail.name}" if you mean that.
-      """)
     :file(details) => @add_to_draft(edit page, details)
     :details(details) if @is_filing() => @add_to_draft(edit page, details)
-    :details(_) => page.paragraph(explanation(:no_collector))
+    :details(_) => @refuse(edit page, :no_collector)
     :quote(collector, feature) => @quote(edit page, collector, feature)
     :unquote(feature) => {
       @quotes.remove(feature)
@@ -151,25 +141,11 @@ fn Session.obey(edit self, edit page: Page, command: Command) {
   }
 }
 
-fn doubt(collector: Collector, detail: Detail) -> Text {
-  """
-    That names the {detail.name}, so it would be a leading question.
-    Type "{collector.name} {detail.name}" to suggest it, or ask without naming it.
-    """
-}
-
-fn explanation(confusion: Confusion) -> Text {
-  match confusion {
-    :unknown_word(word) =>
-      "\"{word}\" isn't a word that this game knows. Try \"options\" or \"help\"."
-    :misplaced_command(word) => "Type \"{word}\" on a line of its own."
-    :no_collector => "Ask whom? Start with a name: Mabel, Dev, Iris, Len or Otto."
-    :several_collectors => "You can only interview one person at a time."
-    :no_topic => "About what? Add a feature, such as \"hat\", or a detail, such as \"crown\"."
-    :several_topics => "One thing at a time, please."
-    :unclear_quote => `Try "quote mabel hat" or "unquote hat".`
-    :not_an_answer => "To ask, name a collector. To answer, type just the detail."
-  }
+fn Session.refuse(self, edit page: Page, refusal: Refusal) {
+  // A doubt tells the player how to ask again, which is no use once they have no time. So that's
+  // reported first.
+  is_too_late = refusal is :doubtful(_, _, _) and @questions_left_today() == 0
+  page.paragraph(if is_too_late { Refusal.no_time.explanation() } else { refusal.explanation() })
 }
 
 fn Session.questions_left_today(self) -> Int { questions_per_day - @game.asked_today() }
@@ -227,7 +203,7 @@ fn Session.add_to_draft(edit self, edit page: Page, details: [Detail]) {
 
 fn Session.quote(edit self, edit page: Page, collector: Collector, feature: Feature) {
   quote = find_quote(@game.exchanges, collector, feature) else {
-    page.paragraph("{collector.first_name} has said nothing quotable about the {feature.name}.")
+    @refuse(edit page, :nothing_quotable(collector, feature))
     return
   }
 
@@ -304,19 +280,34 @@ pub fn opening_keeps_secrets(one: Deal, other: Deal, case_number: Int) -> Bool {
   first.opening(case_number).lines == second.opening(case_number).lines
 }
 
-// Two lines that are read as the same command print the same, and leave the same session, whether
-// or not one of them is in the short form.
+// Two lines that are read as the same command, or are refused for the same reason, print the same
+// and leave the same session, whether or not one of them is in the short form.
 pub fn short_form_is_the_same(session: Session, line: Str, full_line: Str) -> ProofOnly<Bool> {
   claim result
 
-  (last, is_filing) = (session.game.last_question(), session.is_filing())
-  command = commands.parse(line, last, is_filing) catch _ { return proof_only(true) }
-  full_command = commands.parse(full_line, last, is_filing) catch _ { return proof_only(true) }
-  if command != full_command { return proof_only(true) }
+  if session.reading(line) != session.reading(full_line) { return proof_only(true) }
 
   var one = copy session, other = copy session
   (page, other_page) = (one.respond(line), other.respond(full_line))
   proof_only(page.lines == other_page.lines and identical(one, other))
+}
+
+fn Session.reading(self, line: Str) -> (Command?, Refusal?) {
+  command = commands.parse(line, @game.last_question(), @is_filing()) catch refusal {
+    return (none, refusal)
+  }
+
+  (command, none)
+}
+
+// If the player knows the same in two sessions, a refusal prints the same in both.
+pub fn refusals_keep_secrets(one: Session, other: Session, refusal: Refusal) -> ProofOnly<Bool> {
+  claim result
+
+  var page = Page(), other_page = Page()
+  one.refuse(edit page, refusal)
+  other.refuse(edit other_page, refusal)
+  proof_only(if look_alike(one, other) { page.lines == other_page.lines })
 }
 
 // If a command leaves the player knowing the same in two sessions, it prints the same in both,
