@@ -3,14 +3,14 @@ import random
 import ./briefing
 import ./fixtures { fox_deal, unwrapped }
 import ./session { Session }
-import ./sticker { Detail, Feature }
 
-type Draft = Map<Feature, Detail>
+// It must stay apart from `Draft`, or one slip would change both.
+type Model = Map<Feature, Detail>
 
-fn first_missing(draft: Draft) -> Feature? { Feature.all.first_where(each => not draft.has(each)) }
+fn first_missing(draft: Model) -> Feature? { Feature.all.first_where(each => not draft.has(each)) }
 
 // What follows the notes on the feature that's asked for.
-fn prompt_for(draft: Draft, asked: Feature) -> Text {
+fn prompt_for(draft: Model, asked: Feature) -> Text {
   which = "[Which {asked.name}? {briefing.choices(asked)}]"
   shown = Feature.all.filter_map(each => draft.get(each).map(detail => "{each.name} {detail.name}"))
   if shown.is_empty() { return which }
@@ -34,7 +34,7 @@ fn non_answers(names: Str) -> List<Text> {
 }
 
 test "every prompt shows the whole draft, and just that and the last answer is filed" (seed: Int) {
-  var rng = random.new(seed), session = Session.new(fox_deal()), draft = Draft()
+  var rng = random.new(seed), session = Session.new(fox_deal()), draft = Model()
 
   // The form opens by choice, or because the last question has been asked.
   for line in each(List.filled(1, "file"), List.filled(16, "len hat")) { _ = session.respond(line) }

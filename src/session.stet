@@ -4,17 +4,17 @@ import ./calendar { day_name, questions_per_day }
 import ./collectors { Collector }
 import ./commands { Command }
 import ./deal { Deal, Meeting }
+import ./draft { Draft }
 import ./envelope
 import ./game { Chat, Game, Notes, Question }
 import ./notebook
 import ./page { Page }
 import ./quoting { Quotes, find_quote, quoting_line }
 import ./refusal { Refusal }
-import ./sticker { Detail, Feature, Sticker }
+import ./sticker { Detail, Feature }
 import ./voices
 
-// While filing, the player's draft has one detail each for some of the features, in their order.
-type Phase = interviewing | filing(List<Detail>) | over
+type Phase = interviewing | filing(Draft) | over
 
 pub type Session { game: Game, phase: Phase = :interviewing, quotes: Quotes = Quotes() }
   // Whatever the player types, the sticker in the envelope is the one that was dealt.
@@ -158,47 +158,32 @@ fn prompt(edit page: Page, phase: Phase, notes: Notes, quotes: Quotes) {
       page.paragraph("[{day_name(notes.day)}: {left} left today]")
     }
     :filing(draft) => {
-      feature = first_missing(draft)
+      feature = draft.wanted()
       notebook.feature_notes(edit page, notes, quotes, feature)
-      if not draft.is_empty() { page.paragraph(draft_text(draft)) }
+      if draft.summary() is some(summary) { page.paragraph(summary) }
       page.paragraph("[Which {feature.name}? {briefing.choices(feature)}]")
     }
     :over => {}
   }
 }
 
-// The feature that the form asks for.
-fn first_missing(draft: [Detail]) -> Feature {
-  Feature.all.first_where(each => not draft.any(detail => detail.feature == each))
-    else panic("a complete draft is filed at once")
-}
-
-fn draft_text(draft: [Detail]) -> Text {
-  entries = draft.map(detail => "{detail.feature.name} {detail.name}")
-  "So far: {entries.join(", ")}. To change one, name another."
-}
-
-// Files the draft as soon as it has all six features.
 fn Session.add_to_draft(edit self, edit page: Page, details: [Detail]) {
-  earlier = if @phase is :filing(so_far) { copy so_far } else { List<Detail>() }
-  named = earlier + details
-  draft = Feature.all.filter_map(feature => named.last_where(detail => detail.feature == feature))
-  if Sticker.of(draft) is some(filed) {
-    envelope.open(edit page, @game, filed, @quotes)
-    @phase = :over
-    return
-  }
+  earlier = if @phase is :filing(so_far) { so_far } else { Draft() }
+  match earlier.adding(details) {
+    :finished(filed) => {
+      envelope.open(edit page, @game, filed, @quotes)
+      @phase = :over
+    }
+    :unfinished(draft) => {
+      if @phase is :interviewing {
+        page.paragraph("You start to write. To tear it up and carry on, ask another question.")
+      } else if earlier.notice(details) is some(notice) {
+        page.paragraph(notice)
+      }
 
-  if @phase is :interviewing {
-    page.paragraph("You start to write. To tear it up and carry on, ask another question.")
-  } else {
-    asked = first_missing(earlier)
-    if not details.is_empty() and not details.any(detail => detail.feature == asked) {
-      page.paragraph("That doesn't name the {asked.name}, but it's now in your description.")
+      @phase = :filing(draft)
     }
   }
-
-  @phase = :filing(draft)
 }
 
 fn Session.quote(edit self, edit page: Page, collector: Collector, feature: Feature) {
@@ -236,7 +221,7 @@ fn Session.end_day(edit self, edit page: Page) {
   if @game.is_last_day() {
     page.line("The magazine is going to press. It's time to write your description.")
     page.line("Choose any quotes before the description is complete.")
-    @phase = :filing([])
+    @phase = :filing(Draft())
     return
   }
 
