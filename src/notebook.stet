@@ -35,6 +35,13 @@ pub fn feature_notes(edit page: Page, notes: Notes, quotes: Quotes, feature: Fea
   if quotes.on(feature) is some(quote) { page.item("  ", quoting_line(quote)) }
 }
 
+pub fn list_quotes(edit page: Page, quotes: Quotes) {
+  chosen = quotes.all()
+  page.gap()
+  if chosen.is_empty() { page.line("No quotes yet.") }
+  for quote in chosen { page.item("", quoting_line(quote)) }
+}
+
 fn summary(exchange: Exchange) -> Text {
   asked = match exchange.question {
     :open(_) => "open:"

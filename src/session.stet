@@ -3,10 +3,11 @@ import ./briefing
 import ./calendar { day_name, questions_per_day }
 import ./collectors { Collector }
 import ./commands { Command }
-import ./deal { Deal, Meeting }
+import ./deal { Deal }
 import ./draft { Draft }
 import ./envelope
-import ./game { Chat, Game, Notes, Question }
+import ./game { Game, Notes, Question }
+import ./gossip
 import ./notebook
 import ./page { Page }
 import ./quoting { Quotes, find_quote, quoting_line }
@@ -128,7 +129,7 @@ fn Session.obey(edit self, edit page: Page, command: Command) {
       @quotes.remove(feature)
       page.paragraph("No quote for the {feature.name}.")
     }
-    :quotes => list_quotes(edit page, @quotes)
+    :quotes => notebook.list_quotes(edit page, @quotes)
     :notes => notebook.all_notes(edit page, @game.notes(), @quotes)
     :people => briefing.people(edit page, @game.deal.leads())
     :options => briefing.options(edit page)
@@ -196,13 +197,6 @@ fn Session.quote(edit self, edit page: Page, collector: Collector, feature: Feat
   page.paragraph(quoting_line(quote))
 }
 
-fn list_quotes(edit page: Page, quotes: Quotes) {
-  chosen = quotes.all()
-  page.gap()
-  if chosen.is_empty() { page.line("No quotes yet.") }
-  for quote in chosen { page.item("", quoting_line(quote)) }
-}
-
 fn Session.interview(edit self, edit page: Page, collector: Collector, question: Question) {
   proved require @questions_left_today() > 0
 
@@ -226,30 +220,7 @@ fn Session.end_day(edit self, edit page: Page) {
   }
 
   meetings = @game.pass_evening()
-  report_evening(edit page, meetings, @game.notes().chats)
-}
-
-fn report_evening(edit page: Page, meetings: [Meeting], chats: [Chat]) {
-  for meeting in meetings { page.item("", gossip(meeting, chats)) }
-}
-
-// The player hears what each of them talked about, but not what they said.
-fn gossip(meeting: Meeting, chats: [Chat]) -> Text {
-  host = meeting.host.first_name
-  guest = meeting.guest.first_name
-  host_topic = last_topic(meeting.host, chats).name
-  guest_topic = last_topic(meeting.guest, chats).name
-  if host_topic == guest_topic {
-    "{host} has {guest} over. They both talk about the {host_topic}."
-  } else {
-    "{host} has {guest} over. {host} talks about the {host_topic}, and {guest} the {guest_topic}."
-  }
-}
-
-fn last_topic(speaker: Collector, chats: [Chat]) -> Feature {
-  latest =
-    chats.last_where(chat => chat.speaker == speaker) else panic("both people speak at a meeting")
-  latest.topic
+  gossip.report(edit page, meetings, @game.notes().chats)
 }
 
 // The opening screen is the same for any two cases that have the same leads.
