@@ -40,7 +40,7 @@ fn Session.is_filing(self) -> Bool { @phase is :filing(_) }
 pub fn Session.opening(self, case_number: Int) -> Page {
   var page = Page()
   briefing.opening(edit page, @game.deal.leads(), case_number)
-  prompt(edit page, @phase, @game.notes(), @quotes)
+  prompt(edit page, @phase, @questions_left_today(), @game.notes(), @quotes)
   page
 }
 
@@ -97,7 +97,7 @@ pub fn Session.respond(edit self, line: Str) -> Page {
     @refuse(edit page, refusal)
   }
 
-  prompt(edit page, @phase, @game.notes(), @quotes)
+  prompt(edit page, @phase, @questions_left_today(), @game.notes(), @quotes)
   page
 }
 
@@ -151,11 +151,11 @@ fn Session.refuse(self, edit page: Page, refusal: Refusal) {
 
 fn Session.questions_left_today(self) -> Int { questions_per_day - @game.asked_today() }
 
-fn prompt(edit page: Page, phase: Phase, notes: Notes, quotes: Quotes) {
+// This isn't handed the game, so that it can only show what the player has been told.
+fn prompt(edit page: Page, phase: Phase, questions_left: Int, notes: Notes, quotes: Quotes) {
   match phase {
     :interviewing => {
-      asked = notes.exchanges.count(exchange => exchange.day == notes.day)
-      left = (questions_per_day - asked).with_noun("question", "questions")
+      left = questions_left.with_noun("question", "questions")
       page.paragraph("[{day_name(notes.day)}: {left} left today]")
     }
     :filing(draft) => {
