@@ -2,7 +2,7 @@
 import ./calendar { day_name }
 import ./collectors { Collector }
 import ./fee { Article, Fee, Verdict, assess, judge }
-import ./game { Confirmation, Game }
+import ./game { Confirmation, Conversation, Game }
 import ./page { Page }
 import ./picture
 import ./quoting { Quote, Quotes }
@@ -30,26 +30,37 @@ pub fn open(edit page: Page, game: Game, filed: Sticker, quotes: Quotes) {
 
 fn side_by_side(left: Str, right: Str) -> Text { "{left.pad_end(picture.width)}      {right}" }
 
+// A feature's verdict and its remarks all begin in this column.
+const margin = 10
+
+fn remark(edit page: Page, text: Str, blames_player: Bool) {
+  mark = if blames_player { "! " } else { "- " }
+  page.item(mark.pad_start(margin), text)
+}
+
 fn explain_feature(edit page: Page, game: Game, filed: Detail) {
   feature = filed.feature
   real = game.deal.sticker.detail(feature)
   verdict = if filed == real { "Right," } else { "Wrong. You said {filed.phrase}, but" }
   flourish = flourish_text(feature, game.deal.real_flourish(feature))
   page.gap()
-  page.item(feature.name.upper_ascii().pad_end(10), "{verdict} it was {real.phrase}. {flourish}.")
+  label = feature.name.upper_ascii().pad_end(margin)
+  page.item(label, "{verdict} it was {real.phrase}. {flourish}.")
 
   for collector in Collector.all {
-    if original_mistake(game, collector, feature) is some(text) { page.item("        - ", text) }
+    if original_mistake(game, collector, feature) is some(text) {
+      remark(edit page, text, blames_player: false)
+    }
+
     if game.confirmation(collector, feature) is some(confirmed) {
-      page.item("        ! ", confirmation_text(confirmed))
+      remark(edit page, confirmation_text(confirmed), blames_player: true)
     }
   }
 
   // Each memory comes after the one that it was caught from.
   for collector in Collector.all.sorted_by(each => game.trail(each, feature).route.size) {
     if acquired_memory(game, collector, feature) is some(text) {
-      is_players_doing = game.trail(collector, feature).origin is :question(_)
-      page.item(if is_players_doing { "        ! " } else { "        - " }, text)
+      remark(edit page, text, blames_player: began_with_question(game, collector, feature))
     }
   }
 }
@@ -58,13 +69,18 @@ fn explain_quote(edit page: Page, quote: Quote, verdict: Verdict) {
   outcome: Text = match verdict {
     :cut => "cut, since you didn't file the {quote.detail.name}."
     :real => "real."
-    :mistaken(first) => "made up. It began as {first.first_name}'s mistake."
-    :planted(first, day) =>
-      "made up. It began with your question to {first.first_name} on {day_name(day)}."
+    :mistaken(first) => "made up. {mistaken_beginning(first)}"
+    :planted(first, day) => "made up. {planted_beginning(first, day)}"
   }
 
-  mark = if verdict is :planted(_, _) { "        ! " } else { "        - " }
-  page.item(mark, "{quote.collector.first_name}'s quote was {outcome}")
+  text = "{quote.collector.first_name}'s quote was {outcome}"
+  remark(edit page, text, blames_player: verdict is :planted(_, _))
+}
+
+fn mistaken_beginning(first: Collector) -> Text { "It began as {first.first_name}'s mistake." }
+
+fn planted_beginning(first: Collector, day: Size) -> Text {
+  "It began with your question to {first.first_name} on {day_name(day)}."
 }
 
 table mistake_source(collector: Collector) -> Str {
@@ -102,19 +118,16 @@ fn acquired_memory(game: Game, collector: Collector, feature: Feature) -> Text? 
   detail = game.memory(collector, feature).detail
   trail = game.trail(collector, feature)
   name = collector.first_name
-  first_name = trail.first_owner.first_name
   story = match (trail.origin, trail.route.last()) {
     (:glimpse, _) | (:mistake, none) => return none
     (:question(index), none) =>
       "You put the {detail.name} in {name}'s head on {day_name(game.exchanges[index].day)}."
-    (:question(index), some(chat)) => """
-      {name} caught the {detail.name} from {chat.speaker.first_name} on {day_name(chat.day)}
-      evening. It began with your question to {first_name} on {day_name(game.exchanges[index].day)}.
-      """
-    (:mistake, some(chat)) => """
-      {name} caught the {detail.name} from {chat.speaker.first_name} on {day_name(chat.day)}
-      evening. It began as {first_name}'s mistake.
-      """
+    (:question(index), some(chat)) => {
+      beginning = planted_beginning(trail.first_owner, game.exchanges[index].day)
+      "{caught_text(collector, detail, chat)} {beginning}"
+    }
+    (:mistake, some(chat)) =>
+      "{caught_text(collector, detail, chat)} {mistaken_beginning(trail.first_owner)}"
   }
 
   if game.deal.sticker.shows(detail) { return "{story} It happens to be true." }
@@ -125,23 +138,27 @@ fn acquired_memory(game: Game, collector: Collector, feature: Feature) -> Text? 
   story
 }
 
+fn caught_text(collector: Collector, detail: Detail, chat: Conversation) -> Text {
+  (name, teller) = (collector.first_name, chat.speaker.first_name)
+  "{name} caught the {detail.name} from {teller} on {day_name(chat.day)} evening."
+}
+
+// Whether a question planted that memory, in that collector or in somebody who passed it on.
+fn began_with_question(game: Game, collector: Collector, feature: Feature) -> Bool {
+  game.trail(collector, feature).origin is :question(_)
+}
+
 // Lists a detail once for each collector who believes it because of a question.
 fn planted_memories(game: Game) -> List<Detail> {
   claim every collector: Collector, feature: Feature {
     if game.memory(collector, feature).source is :question(_) { not result.is_empty() }
   }
 
-  Feature.all.flat_map(feature => planted_memories_of(game, feature))
-}
-
-fn planted_memories_of(game: Game, feature: Feature) -> List<Detail> {
-  claim every collector: Collector {
-    if game.memory(collector, feature).source is :question(_) { not result.is_empty() }
-  }
-
-  Collector.all
-    .filter(collector => game.trail(collector, feature).origin is :question(_))
-    .map(collector => game.memory(collector, feature).detail)
+  // The claim isn't proved if this is written as a `filter` and then a `map`.
+  Feature.all.flat_map(feature => Collector.all.filter_map(collector => {
+    is_planted = began_with_question(game, collector, feature)
+    if is_planted { game.memory(collector, feature).detail } else { none }
+  }))
 }
 
 // Lists a detail once for each collector whom a question made sure of it.
@@ -200,7 +217,7 @@ fn fee_text(pay: Fee) -> Text {
 
 fn listed(details: [Detail]) -> Text { details.map(detail => "the {detail.name}").join(", ") }
 
-table last_word(right: Int, has_clean_hands: Bool, printed_an_invention: Bool) -> Str {
+table last_word(merit: Int, is_cleared: Bool, printed_an_invention: Bool) -> Str {
   _     | _     | true => "The collectors write in to say that the proof must be a fake. They remember yours so well."
   6     | true  | _    => "Your editor frames the article. Five people have their sticker back, and it's all their own."
   6     | false | _    => "The article is perfect. But somebody is going to treasure a memory that you made."
