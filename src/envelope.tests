@@ -1,7 +1,9 @@
 import random
 import ./collectors { Strength }
 import ./deal { Deal, Meeting }
-import ./fixtures { drawn_questions, fox_deal, fox_sticker, unwrapped, with_echoes }
+import ./fixtures {
+  ask_in_turn, drawn_questions, fox_deal, fox_sticker, play, sticker_of, unwrapped, with_echoes,
+}
 import ./game { Question }
 import ./quoting { find_quote }
 
@@ -23,7 +25,7 @@ test "a planted detail is followed from the question into print" {
   _ = game.ask(:mabel, :leading(:rocket))
   while not game.is_last_day() { _ = game.pass_evening() }
 
-  filed = Sticker.of([:fox, :fez, :banjo, :rocket, :moon, :rope]) else panic("it has all six")
+  filed = sticker_of([:fox, :fez, :banjo, :rocket, :moon, :rope])
   text = ending(game, filed)
   expect text.contains(
     [
@@ -70,7 +72,7 @@ test "confirmed mistakes are listed once each, by feature and then by collector"
   for (collector, detail, _) in mistakes { _ = game.ask(collector, :leading(detail)) }
   _ = game.ask(:iris, :leading(:rocket))
 
-  filed = Sticker.of([:owl, :fez, :banjo, :rocket, :moon, :rope]) else panic("it has all six")
+  filed = sticker_of([:owl, :fez, :banjo, :rocket, :moon, :rope])
   expect ending(game, filed).ends_with(
     [
       "= What you put into their heads: the rocket. 1 memory is now your work.",
@@ -132,14 +134,13 @@ test "the last word depends on the score, and on what was planted" {
 
   var game = Game.new(fox_deal())
   _ = game.ask(:len, :leading(suggested))
-  filed = Sticker.of(description.words().filter_map(word => Detail.from_name(word)))
-    else panic("it has all six")
+  filed = sticker_of(description.words().filter_map(word => Detail.from_name(word)))
   expect ending(game, filed).ends_with(ends_with)
 }
 
 test "the real sticker is drawn on the right, and the description on the left" {
   var page = Page()
-  filed = Sticker.of([:owl, :crown, :carrot, :rocket, :snow, :stars]) else panic("it has all six")
+  filed = sticker_of([:owl, :crown, :carrot, :rocket, :snow, :stars])
   open(edit page, Game.new(fox_deal()), filed, Quotes())
 
   top = page.lines.find_where(line => line.starts_with("What you filed")) else panic("no caption")
@@ -162,12 +163,7 @@ test "every false memory is explained, and only suggested details are blamed on 
   seed: Int,
   questions: List<(Collector, Question)>,
 ) {
-  var game = Game.new(Deal.new(seed))
-  for index, (collector, question) in questions {
-    _ = game.ask(collector, question)
-    if index % 4 == 3 and not game.is_last_day() { _ = game.pass_evening() }
-  }
-
+  game = play(Deal.new(seed), questions)
   text = ending(game, fox_sticker())
   for collector in Collector.all {
     name = collector.first_name
@@ -190,16 +186,14 @@ test "every false memory is explained, and only suggested details are blamed on 
 test "I'm cleared only if no yes that I got changed a mind or hardened a falsehood" (seed: Int) {
   var rng = random.new(seed), game = Game.new(Deal.new(seed)), did_harm = false
   drawn = drawn_questions(edit rng)
-  for index, (collector, question) in with_echoes(drawn, game.deal, 0.9, edit rng) {
+  for (collector, question) in with_echoes(drawn, game.deal, 0.9, edit rng) {
     before = game.memory(collector, question.feature())
-    if game.ask(collector, question) is :agreed(detail, _) {
+    if ask_in_turn(edit game, collector, question) is :agreed(detail, _) {
       is_surer = game.memory(collector, detail.feature).strength != before.strength
       if detail != before.detail or (is_surer and not game.deal.sticker.shows(detail)) {
         did_harm = true
       }
     }
-
-    if index % 4 == 3 and not game.is_last_day() { _ = game.pass_evening() }
   }
 
   text = ending(game, game.deal.sticker)
@@ -218,7 +212,7 @@ test "a quote on the rumor's feature earns the cover only if it has the rumored 
 
   _ = game.ask(collector, :leading(:crown))
   quotes.choose(find_quote(game.exchanges, collector, :hat) else panic("the reply was vivid"))
-  filed = Sticker.of([:fox, hat, :banjo, :canoe, :moon, :rope]) else panic("it has all six")
+  filed = sticker_of([:fox, hat, :banjo, :canoe, :moon, :rope])
   open(edit page, game, filed, quotes)
   expect unwrapped(page).contains(", cover {cover}. ")
 }

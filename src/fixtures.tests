@@ -1,13 +1,13 @@
 import random
 import ./collectors { Collector, Strength }
 import ./deal { Deal, Meeting, Recollection, Witness }
-import ./game { Question }
+import ./game { Answer, Game, Question }
 import ./page { Page }
 import ./sticker { Detail, Feature, Sticker, by_feature }
 
-pub fn fox_sticker() -> Sticker {
-  Sticker.of([:fox, :fez, :banjo, :canoe, :moon, :rope]) else panic("it has all six")
-}
+pub fn sticker_of(details: [Detail]) -> Sticker { Sticker.of(details) else panic("it has all six") }
+
+pub fn fox_sticker() -> Sticker { sticker_of([:fox, :fez, :banjo, :canoe, :moon, :rope]) }
 
 // A case about `fox_sticker`. Everybody has a faint, true memory of everything, apart from the
 // given ones, and saw the hat best. One pair meets each evening: Mabel and Dev, then Dev and Len,
@@ -51,6 +51,10 @@ pub fn drawn_questions(edit rng: random.Rng) -> List<(Collector, Question)> {
   questions
 }
 
+// `rng.chance` uses up a draw even for a chance of 0. This doesn't, so adding a kind of move that's
+// turned off leaves each seed's game as it was. Some tests count on a rare game among their seeds.
+pub fn happens(chance: F64, edit rng: random.Rng) -> Bool { chance > 0.0 and rng.chance(chance) }
+
 // Turns some of the leading questions into ones that suggest what the collector was dealt. A drawn
 // question seldom names somebody's own mistake, and a drawn game nearly always plants something.
 pub fn with_echoes(
@@ -61,12 +65,25 @@ pub fn with_echoes(
 ) -> List<(Collector, Question)> {
   var echoed = copy questions
   for index, (collector, question) in questions {
-    if chance > 0.0 and question is :leading(detail) and rng.chance(chance) {
+    if question is :leading(detail) and happens(chance, edit rng) {
       echoed[index] = (collector, :leading(deal.recollection(collector, detail.feature).detail))
     }
   }
 
   echoed
+}
+
+// Asks as a session does, so that every fourth question brings on the evening, if there's one left.
+pub fn ask_in_turn(edit game: Game, collector: Collector, question: Question) -> Answer {
+  answer = game.ask(collector, question)
+  if game.exchanges.size % 4 == 0 and not game.is_last_day() { _ = game.pass_evening() }
+  answer
+}
+
+pub fn play(deal: Deal, questions: [(Collector, Question)]) -> Game {
+  var game = Game.new(deal)
+  for (collector, question) in questions { _ = ask_in_turn(edit game, collector, question) }
+  game
 }
 
 // The line that a player would type to ask it.

@@ -4,7 +4,7 @@
 import random
 import ./collectors { Collector, Strength }
 import ./deal { Deal, Flourish }
-import ./fixtures { drawn_questions, typed, unwrapped, with_echoes }
+import ./fixtures { drawn_questions, happens, typed, unwrapped, with_echoes }
 import ./game { Answer, Question }
 import ./session { Session }
 import ./sticker { Detail, Feature }
@@ -324,12 +324,7 @@ fn play_both(
   var session = Session.new(deal), model = Model.new(deal)
   questions = drawn_questions(edit rng)
   for index, (collector, drawn) in with_echoes(questions, deal, echo_chance, edit rng) {
-    repeated = if repeat_chance > 0.0 and rng.chance(repeat_chance) {
-      model.last_question
-    } else {
-      none
-    }
-
+    repeated = if happens(repeat_chance, edit rng) { model.last_question } else { none }
     question = repeated else drawn
     line: Text = if repeated is none { typed(collector, question) } else { collector.name }
     text = unwrapped(session.respond(line))
@@ -348,7 +343,7 @@ fn play_both(
       expect text.starts_with("{heard} == Thursday evening =")
     }
 
-    if quote_chance > 0.0 and rng.chance(quote_chance) {
+    if happens(quote_chance, edit rng) {
       quote_on_both(edit session, edit model, questions[..=index], edit rng)
     }
   }

@@ -1,8 +1,7 @@
-import ./fixtures { fox_sticker }
+import ./fixtures { fox_sticker, sticker_of }
 
 fn fox_sticker_with(detail: Detail) -> Sticker {
-  Sticker.of(Feature.all.map(feature => fox_sticker().detail(feature)) + [detail])
-    else panic("it has all six")
+  sticker_of(Feature.all.map(feature => fox_sticker().detail(feature)) + [detail])
 }
 
 test "every detail fits, and looks different from the others" {

@@ -3,22 +3,12 @@
 import random
 import ./collectors { Collector, Strength }
 import ./deal { Deal, Recollection }
-import ./fixtures { drawn_questions, typed }
+import ./fixtures { drawn_questions, play, sticker_of, typed }
 import ./game { Answer, Exchange, Game, Memory, Question }
 import ./session { Session }
 import ./sticker { Feature, Sticker }
 
 type Questions = List<(Collector, Question)>
-
-fn play(deal: Deal, questions: Questions) -> Game {
-  var game = Game.new(deal)
-  for index, (collector, question) in questions {
-    _ = game.ask(collector, question)
-    if index % 4 == 3 and not game.is_last_day() { _ = game.pass_evening() }
-  }
-
-  game
-}
 
 // All that the player is meant to learn, besides the rumor and what each collector saw best. It
 // doesn't use `Game.notes`, so that a secret which gets into the notes is caught.
@@ -35,7 +25,7 @@ fn redraw(game: Game, edit rng: random.Rng) -> Deal {
   choices = feature.details() + Collector.all.map(each => game.memory(each, feature).detail)
   if rng.chance(0.5) {
     details = Feature.all.map(each => deal.sticker.detail(each))
-    deal.sticker = Sticker.of(details + [choices[rng.below(choices.size)]]) else panic("it has six")
+    deal.sticker = sticker_of(details + [choices[rng.below(choices.size)]])
     deal.flourishes[Int(feature)] = rng.below(6)
   }
 

@@ -1,3 +1,5 @@
+import ./fixtures { sticker_of }
+
 test "each feature has six details, in three pairs of lookalikes" {
   detail = each(Detail.all)
   expect detail.feature.details().size == 6
@@ -9,7 +11,7 @@ test "each feature has six details, in three pairs of lookalikes" {
 test "a sticker needs all six features, in any order" {
   expect Sticker.of([:fox, :fez, :banjo, :canoe, :moon]) is none
 
-  sticker = Sticker.of([:rope, :cat, :moon, :canoe, :banjo, :fez, :fox]) else panic("it has six")
+  sticker = sticker_of([:rope, :cat, :moon, :canoe, :banjo, :fez, :fox])
   expect Feature.all.map(feature => sticker.detail(feature).name).join(" ")
     == "fox fez banjo canoe moon rope"
   expect sticker.shows(:fox) and not sticker.shows(:cat)
