@@ -1,6 +1,6 @@
 // Games that players reported, played as they were typed. Nearly all are in case 7.
 import ./deal { Deal }
-import ./fixtures { unwrapped }
+import ./fixtures { reply_to }
 import ./session { Session }
 
 const real = "file walrus stetson balloon broomstick pyramids rope"
@@ -9,12 +9,7 @@ const about_what = `About what? Add a feature, such as "hat", or a detail, such 
 // Returns what the last line prints.
 fn after(lines: [Str], case_number: Int = 7) -> Text {
   var session = Session.new(Deal.new(case_number)), text = ""
-  for line in lines {
-    page = session.respond(line)
-    expect page.lines.all(row => row.size <= 78)
-    text = unwrapped(page)
-  }
-
+  for line in lines { text = reply_to(edit session, line) }
   text
 }
 
@@ -252,20 +247,18 @@ test "a quote can be chosen after the last question, and the fee is never below 
   )
 }
 
-// Returns every row that the lines print, in case 7.
-fn transcript(lines: [Str]) -> List<Text> {
-  var session = Session.new(Deal.new(7)), rows = List<Text>()
-  for line in lines { rows += session.respond(line).lines }
-  rows
-}
-
 test "a name alone puts my last question to that collector" {
   lines: [Str; 4] = ["otto hat", "dev", "And Iris?", "What about Len?"]
-  expect transcript(lines).count(row => row == `You:   "What did it have on its head?"`) == 4
   expect after(lines[..2]).contains("I couldn't go further than something with a brim.")
   expect after(lines[..3]).contains("A stetson. Next question.")
   expect after(lines).contains("== Monday evening")
-  expect transcript(lines) == transcript(["otto hat", "dev hat", "iris hat", "len hat"])
+
+  var short = Session.new(Deal.new(7)), full = Session.new(Deal.new(7))
+  for index, full_line in ["otto hat", "dev hat", "iris hat", "len hat"] {
+    rows = short.respond(lines[index]).lines
+    expect rows.count(row => row == `You:   "What did it have on its head?"`) == 1
+    expect rows == full.respond(full_line).lines
+  }
 }
 
 test "a leading question that's put again plants its detail, and can be quoted" {
@@ -464,7 +457,10 @@ test "a command with other words isn't called an unknown word" {
 test "a command's synonym works only on a line of its own" {
   (synonym, word) =
     each(("notebook", "notes"), ("who", "people"), ("list", "options"), ("exit", "quit"))
-  expect transcript(["mabel crown", synonym]) == transcript(["mabel crown", word])
+  var one = Session.new(Deal.new(7))
+  _ = one.respond("mabel crown")
+  var other = copy one
+  expect one.respond(synonym).lines == other.respond(word).lines
 
   for (line, reply) in [
     ("len notebook", `"notebook" isn't a word that this game knows. Try "options" or "help".`),

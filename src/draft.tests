@@ -1,7 +1,7 @@
 // Fills in drawn descriptions a line at a time, beside a plain model of the draft.
 import random
 import ./briefing
-import ./fixtures { fox_deal, unwrapped }
+import ./fixtures { fox_deal, reply_to }
 import ./session { Session }
 
 // It must stay apart from `Draft`, or one slip would change both.
@@ -55,16 +55,15 @@ test "every prompt shows the whole draft, and just that and the last answer is f
     if not details.is_empty() {
       before = copy session
       refusal = "To ask, name a collector. To answer, type just the detail."
-      waiting = unwrapped(session.respond(""))
+      waiting = reply_to(edit session, "")
       for non_answer in non_answers(names) {
         opening = if rng.chance(0.3) { "file " } else { "" }
-        expect unwrapped(session.respond(opening + non_answer)) == "{refusal} {waiting}"
+        expect reply_to(edit session, opening + non_answer) == "{refusal} {waiting}"
         expect session == before
       }
     }
 
-    page = session.respond(line)
-    text = unwrapped(page)
+    text = reply_to(edit session, line)
     for detail in details { draft[detail.feature] = detail }
 
     is_beside_the_point = not details.is_empty() and not draft.has(asked)
@@ -72,7 +71,6 @@ test "every prompt shows the whole draft, and just that and the last answer is f
     expect text.count("That doesn't name") == if is_beside_the_point { 1 } else { 0 }
     expect text.starts_with(notice) == is_beside_the_point
     expect not text.contains("To ask, name a collector.")
-    expect page.lines.all(row => row.size <= 78)
     expect session.is_over() == (draft.size == 6)
 
     if first_missing(draft) is some(next) {

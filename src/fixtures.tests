@@ -3,6 +3,7 @@ import ./collectors { Collector, Strength }
 import ./deal { Deal, Meeting, Recollection, Witness }
 import ./game { Answer, Game, Question }
 import ./page { Page }
+import ./session { Session }
 import ./sticker { Detail, Feature, Sticker, by_feature }
 
 pub fn sticker_of(details: [Detail]) -> Sticker { Sticker.of(details) else panic("it has all six") }
@@ -96,3 +97,10 @@ pub fn typed(collector: Collector, question: Question) -> Text {
 
 // A page as one line, so that a test doesn't depend on where it wraps.
 pub fn unwrapped(page: Page) -> Text { page.lines.join(" ").words().list().join(" ") }
+
+// Types a line, and returns all that it prints, unwrapped. Every row has to fit the screen.
+pub fn reply_to(edit session: Session, line: Str) -> Text {
+  page = session.respond(line)
+  expect page.lines.all(row => row.size <= 78)
+  unwrapped(page)
+}

@@ -4,7 +4,7 @@
 import random
 import ./collectors { Collector, Strength }
 import ./deal { Deal, Flourish }
-import ./fixtures { drawn_questions, happens, typed, unwrapped, with_echoes }
+import ./fixtures { drawn_questions, happens, reply_to, typed, with_echoes }
 import ./game { Answer, Question }
 import ./session { Session }
 import ./sticker { Detail, Feature }
@@ -304,10 +304,10 @@ fn quote_on_both(
   topic = if rng.chance(0.5) { feature.name } else { feature.random_detail(edit rng).name }
   if rng.chance(0.1) {
     _ = model.quotes.swap_remove(feature)
-    text = unwrapped(session.respond("unquote {topic}"))
+    text = reply_to(edit session, "unquote {topic}")
     expect text.starts_with("No quote for the {feature.name}. ")
   } else {
-    text = unwrapped(session.respond("quote {collector.name} {topic}"))
+    text = reply_to(edit session, "quote {collector.name} {topic}")
     expect text.starts_with("{model.quote(collector, feature)} ")
   }
 }
@@ -327,7 +327,7 @@ fn play_both(
     repeated = if happens(repeat_chance, edit rng) { model.last_question } else { none }
     question = repeated else drawn
     line: Text = if repeated is none { typed(collector, question) } else { collector.name }
-    text = unwrapped(session.respond(line))
+    text = reply_to(edit session, line)
     reply = voices.reply(collector, model.answer(collector, question))
     heard = "You: \"{voices.question_text(question)}\" {collector.first_name}: \"{reply}\""
     today = weekdays[index / 4]
@@ -350,7 +350,7 @@ fn play_both(
 
   // The player takes somebody's word for each feature.
   filed = Feature.all.map(feature => model.belief(Collector.all[rng.below(5)], feature).detail)
-  ending = unwrapped(session.respond("file {filed.map(detail => detail.name).join(" ")}"))
+  ending = reply_to(edit session, "file {filed.map(detail => detail.name).join(" ")}")
   (accounts, some(verdict)) = ending.cut_text(" == You got ") else panic("it has a score")
   expect accounts[accounts.find_bytes("ANIMAL") else 0..]
     == filed.map(detail => model.account(detail)).join(" ")

@@ -1,7 +1,5 @@
 import random
-import ./fixtures { drawn_questions, fox_deal, typed, unwrapped }
-
-fn Session.text_after(edit self, line: Str) -> Text { @respond(line).lines.join("\n").trim() }
+import ./fixtures { drawn_questions, fox_deal, reply_to, typed, unwrapped }
 
 test "the opening gives the rumor, and what each collector saw best" (seed: Int) {
   deal = Deal.new(seed)
@@ -28,12 +26,12 @@ test "no screen gives a plural detail a singular verb" {
   var text = unwrapped(session.opening(1))
   for collector in Collector.all {
     for topic in [detail.name, detail.feature.name, detail.lookalike().name] {
-      text += " {unwrapped(session.respond("{collector.name} {topic}"))}"
+      text += " {reply_to(edit session, "{collector.name} {topic}")}"
     }
   }
 
   for line in ["notes", "file fox fez banjo canoe moon rope"] {
-    text += " {unwrapped(session.respond(line))}"
+    text += " {reply_to(edit session, line)}"
   }
 
   for verb in ["was", "is"] {
@@ -45,7 +43,7 @@ test "no screen gives a plural detail a singular verb" {
 
 test "a question is repeated as it was understood, and answered" {
   var session = Session.new(fox_deal())
-  expect session.text_after("iris crown") == """
+  expect session.respond("iris crown").lines.join("\n").trim() == """
     You:   "It was wearing a crown, wasn't it?"
     Iris:  "A crown. Quite so. It was tied on with string. I would say as much
            under oath."
@@ -69,7 +67,7 @@ test "only a question that's understood uses up time" {
     "len fox fez",
     "len otto hat",
   )
-  expect session.text_after(line).ends_with("[Monday: 4 questions left today]")
+  expect reply_to(edit session, line).ends_with("[Monday: 4 questions left today]")
   expect session.game == Game.new(fox_deal())
 }
 
@@ -80,14 +78,14 @@ test "no question is spent on a topic that the player didn't choose" {
     "Mabel, what animal was wearing the crown?",
     "Mabel, what was behind the animal?",
   )
-  expect session.text_after(line).ends_with("[Monday: 4 questions left today]")
+  expect reply_to(edit session, line).ends_with("[Monday: 4 questions left today]")
   expect session.game == Game.new(fox_deal())
 }
 
 test "asking about the star of the sticker doesn't plant a border of stars" {
   var session = Session.new(fox_deal())
   _ = session.respond("Mabel, what was the star of the sticker?")
-  expect session.text_after("file fox fez banjo canoe moon rope")
+  expect reply_to(edit session, "file fox fez banjo canoe moon rope")
     .contains("You put nothing into anybody's head.")
 }
 
@@ -115,7 +113,7 @@ test "a line that names a detail suggests it, unless it may only mention it" (se
   rng.shuffle(edit words)
 
   before = copy session
-  text = unwrapped(session.respond(words.join(" ")))
+  text = reply_to(edit session, words.join(" "))
   if asked < 16 and not is_asking and not is_elsewhere {
     latest = session.game.exchanges[asked]
     expect (latest.collector, latest.question) == (collector, :leading(detail))
@@ -137,17 +135,22 @@ test "a line that names a detail suggests it, unless it may only mention it" (se
   }
 
   expect session == before
-  expect text == "{refusal} {unwrapped(session.respond(""))}"
+  expect text == "{refusal} {reply_to(edit session, "")}"
+}
+
+fn help_text() -> Text {
+  var session = Session.new(fox_deal())
+  reply_to(edit session, "help")
 }
 
 test "help says when a question that names a detail is refused" {
-  text = unwrapped(Session.new(fox_deal()).respond("help"))
+  text = help_text()
   expect text.contains(`so it's refused if it also has the word "what", "which" or "anything".`)
   expect text.contains(`"behind", "by", "in", "on", "over", "under" or "with", unless`)
 }
 
 test "help says what's refused at a Which prompt" {
-  expect unwrapped(Session.new(fox_deal()).respond("help"))
+  expect help_text()
     .contains(`It's refused if the line has a question mark, "what", "which" or "n't".`)
 }
 
@@ -162,11 +165,11 @@ test "no word that help lists is called unknown, and a command in a sentence doe
   expect listed.has("notes") and listed.has("quit")
 
   before = copy session
-  waiting = unwrapped(session.respond(""))
+  waiting = reply_to(edit session, "")
   for word in listed {
     for line in ["please {word}", "Len, {word} fez", "file rope {word}", "the {word} xyzzy"] {
       var trial = copy before
-      text = unwrapped(trial.respond(line))
+      text = reply_to(edit trial, line)
       expect not text.contains("\"{word}\" isn't a word")
       if word is "help" | "notes" | "people" | "options" | "file" | "quit" {
         expect text == "Type \"{word}\" on a line of its own. {waiting}"
@@ -177,9 +180,8 @@ test "no word that help lists is called unknown, and a command in a sentence doe
 }
 
 test "help shows the short form, and the opening doesn't" {
-  var session = Session.new(fox_deal())
-  expect not unwrapped(session.opening(1)).contains("last question")
-  text = unwrapped(session.respond("help"))
+  expect not unwrapped(Session.new(fox_deal()).opening(1)).contains("last question")
+  text = help_text()
   expect text.contains(`dev put your last question to Dev, as does "And Dev?"`)
   expect text.contains(`It may have "and", "ask", "please", "you", "what" and "about" with it`)
   expect text.contains(`"What about Dev?" works too, but only if your last question was an open`)
@@ -192,8 +194,7 @@ test "the opening mentions quotes, and what the cover pays" {
 }
 
 test "help gives the commands for quotes, their deadline and the fees" {
-  page = Session.new(fox_deal()).respond("help")
-  expect page.lines.all(line => line.size <= 78)
+  text = help_text()
   for phrase in [
     `"quote mabel hat"`,
     "unquote hat",
@@ -202,14 +203,14 @@ test "help gives the commands for quotes, their deadline and the fees" {
     "10 pounds for each right feature and 5 for each real quote, and lose 10 for each made-up one.",
     "you get the cover and 30 more",
   ] {
-    expect unwrapped(page).contains(phrase)
+    expect text.contains(phrase)
   }
 }
 
 test "only Thursday evening reminds me to choose my quotes" {
   var session = Session.new(fox_deal())
   for asked in 1..=16 {
-    text = unwrapped(session.respond("len hat"))
+    text = reply_to(edit session, "len hat")
     expect text.contains("Choose any quotes before the description is complete.") == (asked == 16)
   }
 }
@@ -217,40 +218,41 @@ test "only Thursday evening reminds me to choose my quotes" {
 test "the day's last question brings on the evening" {
   var session = Session.new(fox_deal())
   for _ in 0..3 { _ = session.respond("len hat") }
-  text = session.text_after("dev owl")
-  expect text.contains("Monday evening")
-  expect text.contains("Mabel has Dev over. Mabel talks about the hat, and Dev the animal.")
-  expect text.ends_with("[Tuesday: 4 questions left today]")
+  rows = session.respond("dev owl").lines
+  expect rows.any(row => row.contains("Monday evening"))
+  expect rows.has("Mabel has Dev over. Mabel talks about the hat, and Dev the animal.")
+  expect rows.last() == "[Tuesday: 4 questions left today]"
 }
 
 test "a whole description can be filed in one line" {
   var session = Session.new(fox_deal())
-  expect session.text_after("file cat fez banjo canoe moon stars").contains("You got 4 of 6 right")
+  expect reply_to(edit session, "file cat fez banjo canoe moon stars")
+    .contains("You got 4 of 6 right")
   expect session.is_over()
 }
 
 test "the form asks for what's missing, and an earlier answer can be changed" {
   var session = Session.new(fox_deal())
-  expect session.text_after("file cat banjo")
-    .ends_with("[Which hat? bowler, stetson, crown, helmet, fez, nightcap]")
-  expect session.text_after("fez").contains("[Which ride?")
-  expect session.text_after("fox").contains("[Which ride?")
-  expect session.text_after("canoe, moon").contains("[Which border?")
-  expect session.text_after("rope").contains("You got 6 of 6 right")
+  expect session.respond("file cat banjo").lines.last()
+    == "[Which hat? bowler, stetson, crown, helmet, fez, nightcap]"
+  expect reply_to(edit session, "fez").contains("[Which ride?")
+  expect reply_to(edit session, "fox").contains("[Which ride?")
+  expect reply_to(edit session, "canoe, moon").contains("[Which border?")
+  expect reply_to(edit session, "rope").contains("You got 6 of 6 right")
 }
 
 test "asking a question tears up the draft" {
   var session = Session.new(fox_deal())
   _ = session.respond("file cat")
-  expect session.text_after("dev hat").ends_with("[Monday: 3 questions left today]")
-  expect session.text_after("file").contains("[Which animal?")
+  expect reply_to(edit session, "dev hat").ends_with("[Monday: 3 questions left today]")
+  expect reply_to(edit session, "file").contains("[Which animal?")
 }
 
 test "after sixteen questions, there's only the description to write" {
   var session = Session.new(fox_deal())
   for _ in 0..15 { _ = session.respond("len hat") }
-  expect session.text_after("len hat").contains("[Which animal?")
-  expect session.text_after("len crown").starts_with("There's no time to ask anybody.")
+  expect reply_to(edit session, "len hat").contains("[Which animal?")
+  expect reply_to(edit session, "len crown").starts_with("There's no time to ask anybody.")
   expect session.game.exchanges.size == 16
 }
 
@@ -284,7 +286,7 @@ test "a line about quotes costs nothing and leaves the draft alone, at every pro
   _ = session.respond(each("", "file", "file owl"))
 
   (game, phase) = (copy session.game, copy session.phase)
-  waiting = unwrapped(session.respond(""))
+  waiting = reply_to(edit session, "")
   crown = `Quoting Mabel on the crown: "It had a price tag hanging off it."`
   for (line, reply) in [
     ("quotes", "No quotes yet."),
@@ -297,7 +299,7 @@ test "a line about quotes costs nothing and leaves the draft alone, at every pro
     ("unquote fez", "No quote for the hat."),
     ("quotes", "No quotes yet."),
   ] {
-    text = unwrapped(session.respond(line))
+    text = reply_to(edit session, line)
 
     // The only prompt with a draft is the hat's, whose notes end with its quote.
     quoted = if session.quotes.on(:hat) is none { "" } else { "{crown} " }
@@ -323,10 +325,9 @@ test "a line with what doesn't repeat a leading question, and says why" {
   }
 
   before = copy session
-  text =
-    unwrapped(session.respond(each("What about Len?", "Len, what?", "and len, WHAT about you")))
+  text = reply_to(edit session, each("What about Len?", "Len, what?", "and len, WHAT about you"))
   expect session == before
-  expect text == "{refusal} {unwrapped(session.respond(""))}"
+  expect text == "{refusal} {reply_to(edit session, "")}"
 }
 
 test "the short form does just what the full one does, whatever comes between" (seed: Int) {
