@@ -1,10 +1,42 @@
-// Fills in drawn descriptions a line at a time, beside a plain model of the draft.
+// Fills in descriptions through a session, a line at a time.
 import random
 import ./briefing
 import ./fixtures { fox_deal, reply_to }
 import ./session { Session }
 
-// It must stay apart from `Draft`, or one slip would change both.
+test "a whole description can be filed in one line" {
+  var session = Session.new(fox_deal())
+  expect reply_to(edit session, "file cat fez banjo canoe moon stars")
+    .contains("You got 4 of 6 right")
+  expect session.is_over()
+}
+
+test "the form asks for what's missing, and an earlier answer can be changed" {
+  var session = Session.new(fox_deal())
+  expect session.respond("file cat banjo").lines.last()
+    == "[Which hat? bowler, stetson, crown, helmet, fez, nightcap]"
+  expect reply_to(edit session, "fez").contains("[Which ride?")
+  expect reply_to(edit session, "fox").contains("[Which ride?")
+  expect reply_to(edit session, "canoe, moon").contains("[Which border?")
+  expect reply_to(edit session, "rope").contains("You got 6 of 6 right")
+}
+
+test "asking a question tears up the draft" {
+  var session = Session.new(fox_deal())
+  _ = session.respond("file cat")
+  expect reply_to(edit session, "dev hat").ends_with("[Monday: 3 questions left today]")
+  expect reply_to(edit session, "file").contains("[Which animal?")
+}
+
+test "before any Which prompt, a question is read as it would be without its question mark" {
+  line = each("rope", "file rope", "file fox fez banjo canoe moon rope")
+  var one = Session.new(fox_deal()), other = Session.new(fox_deal())
+  expect one.respond("{line}?").lines == other.respond(line).lines
+  expect one == other
+}
+
+// The next test fills in drawn descriptions beside this plain model. It must stay apart from
+// `Draft`, or one slip would change both.
 type Model = Map<Feature, Detail>
 
 fn first_missing(draft: Model) -> Feature? { Feature.all.first_where(each => not draft.has(each)) }
@@ -88,11 +120,4 @@ test "every prompt shows the whole draft, and just that and the last answer is f
       }
     }
   }
-}
-
-test "before any Which prompt, a question is read as it would be without its question mark" {
-  line = each("rope", "file rope", "file fox fez banjo canoe moon rope")
-  var one = Session.new(fox_deal()), other = Session.new(fox_deal())
-  expect one.respond("{line}?").lines == other.respond(line).lines
-  expect one == other
 }
