@@ -50,8 +50,8 @@
   hat", plain "hat" or "its head" does only if the line has no detail and no unknown word, so "an
   umbrella over its head" is understood. "On its head" is the hat.
 - "The animal" is read as "it", and not as a topic, in "what was the animal holding?", "what did the
-  animal have?" and "what hat was on the animal?" So it is before a word of place if a detail comes
-  later, as in "was the animal on a rocket?", unless it follows "about".
+  animal have?" and "what hat was on the animal?" It's also read that way before a word of place if
+  a detail comes later, as in "was the animal on a rocket?", unless it follows "about".
 - The short form may have its name twice, and may go to the collector who was just asked. Before the
   first question it gets "About what?", and after the sixteenth "There's no time to ask anybody."
 - A leading question is refused for "what", "which" or "anything" before it's refused for a doubtful

@@ -1,5 +1,6 @@
-// Plays drawn games against a plain model of NOTES.md's rules. The game works out a memory's story
-// afterward, from its record. The model keeps no record: each belief carries its story along.
+// Plays drawn games against a plain model of the rules in README.md and NOTES.md. The game works
+// out a memory's story afterward, from its record. The model keeps no record: each belief carries
+// its story along.
 // It must stay apart from game.stet, fee.stet and envelope.stet, or one slip would change both.
 import random
 import ./collectors { Collector, Strength }
