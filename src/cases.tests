@@ -118,7 +118,10 @@ test "a second topic is reported before \"anything\", and that before a doubtful
   for (line, reply) in [
     (
       "Len, was there anything behind the stars?",
-      `That names the stars, so it would be a leading question. Type "len stars" to suggest it, or ask without naming it.`,
+      [
+        "That names the stars, so it would be a leading question.",
+        `Type "len stars" to suggest it, or ask without naming it.`,
+      ].join(" ")[..],
     ),
     ("Len, were there stars in the sky?", "One thing at a time, please."),
     ("Len, tell me about the animal on the rocket", "One thing at a time, please."),

@@ -198,6 +198,7 @@ fn find_keywords(words: [Text]) -> Keywords {
   sentence = Sentence.new(words)
   var found = Keywords {}
   for index, word in words {
+    // Each key word so far came from a word that has been read.
     invariant found.are_from(words[..index])
 
     if Collector.from_name(word) is some(collector) {
